@@ -1,0 +1,49 @@
+import ./weather { Layer }
+
+fn wind_of(samples: [(Degrees, Knots)]) -> Wind? {
+  wind(samples.map(((degrees, knots)) => WindSample { degrees, knots }))
+}
+
+test "wind on either side of north is from the north" {
+  expect wind_of([(350, 10), (10, 11)]) == Wind { direction: 360, knots: 11 }
+}
+
+test "a steady wind keeps its direction" {
+  tens = each(1..=36)
+  expect wind_of([(tens * 10 - 4, 8)]) == Wind { direction: tens * 10, knots: 8 }
+}
+
+test "calm and shifting winds have no direction" {
+  expect wind_of([(90, 0), (90, 1), (90, 0)]) == Wind { direction: none, knots: 0 }
+  expect wind_of([(90, 3), (270, 3)]) == Wind { direction: none, knots: 3 }
+}
+
+test "a gust is ten knots or more above the mean" {
+  expect wind_of([(270, 10), (270, 28)]) == Wind { direction: 270, knots: 19 }
+  expect wind_of([(270, 10), (270, 30)]) == Wind { direction: 270, knots: 20, gust: 30 }
+}
+
+test "the mean wind is between the lightest and the strongest" (samples: List<WindSample>) {
+  mean = wind(samples) else return
+  expect samples.any(sample => sample.knots <= mean.knots)
+  expect samples.any(sample => sample.knots >= mean.knots)
+}
+
+test "one stray sample doesn't move the visibility, and a tie goes to the worse" {
+  expect visibility([9999, 100, 9999]) == 9999
+  expect visibility([9999, 400]) == 400
+}
+
+test "visibility is rounded down" {
+  (measured, reported) = each((49, 0), (799, 750), (899, 800), (4999, 4900), (9998, 9000))
+  expect visibility([measured]) == reported
+}
+
+test "the sky is the one with the median ceiling, and scattered cloud is no ceiling" {
+  low = Sky { layers: [Layer { cover: :broken, base: 4 }] }
+  high = Sky { layers: [Layer { cover: :few, base: 2 }, Layer { cover: :overcast, base: 30 }] }
+  open = Sky { layers: [Layer { cover: :scattered, base: 1 }] }
+  expect sky([open, low, high]) == high
+  expect sky([open, low]) == low
+  expect sky([open, low, open]) == open
+}
