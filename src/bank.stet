@@ -1,0 +1,67 @@
+// The recent readings of the sensors that measure one thing: a main one, and then its backups.
+
+// A sensor's clock may run this far ahead of ours.
+const allowed_skew = 5s
+
+// `at` is the sensor's own time for the reading, so one that repeats itself goes stale.
+pub data Reading<T> { at: Moment, value: T }
+
+// Each sensor has a history of its own, oldest first, so a backup takes over with a full window.
+pub type Bank<T> {
+  pub readonly histories: List<List<Reading<T>>>,
+  pub readonly stale_after: Duration,
+  window: Duration,
+}
+
+pub fn Bank.new<T>(sensor_count: Size, stale_after: Duration, window: Duration) -> Bank<T> {
+  Bank { histories: List.filled_by(sensor_count, _ => List<Reading<T>>()), stale_after, window }
+}
+
+pub spec fn Bank.has_fresh_reading(self, sensor: Int, now: Moment) -> Bool {
+  0 <= sensor < @histories.size
+    and @histories[sensor].last() is some(latest)
+    and -5s <= now - latest.at <= @stale_after
+}
+
+pub spec fn Bank.is_all_stale(self, now: Moment) -> Bool {
+  every sensor in 0..@histories.size { not @has_fresh_reading(sensor, now) }
+}
+
+fn Bank.is_fresh(self, at: Moment, now: Moment) -> Bool {
+  -allowed_skew <= now - at <= @stale_after
+}
+
+// Returns false, and keeps nothing, if the reading is already stale or is from the future.
+pub fn Bank.record(edit self, sensor: Size, take reading: Reading<T>, now: Moment) -> Bool {
+  require sensor < @histories.size
+
+  if not @is_fresh(reading.at, now) { return false }
+
+  // This also drops an earlier copy of the reading, and any from before a clock was set back.
+  window_start = reading.at - @window
+  @histories[sensor].retain(earlier => window_start < earlier.at < reading.at)
+  @histories[sensor].push(reading)
+  true
+}
+
+// The position of the first sensor that's fresh.
+pub fn Bank.in_use(self, now: Moment) -> Size? {
+  claim (result is none) == @is_all_stale(now)
+  claim if result is some(chosen) {
+    @has_fresh_reading(chosen, now)
+      and every sensor in 0..chosen { not @has_fresh_reading(sensor, now) }
+  }
+
+  @histories.find_where(history => history.last() is some(latest) and @is_fresh(latest.at, now))
+}
+
+// The window of samples from the sensor that's in use.
+pub fn Bank.samples<T: Copy>(self, now: Moment) -> List<T> {
+  claim result.is_empty() == @is_all_stale(now)
+  claim if @in_use(now) is some(chosen) {
+    identical(result, @histories[chosen].map(reading => reading.value))
+  }
+
+  sensor = @in_use(now) else return []
+  @histories[sensor].map(reading => reading.value)
+}

@@ -1,0 +1,51 @@
+const start = Moment.from_seconds(1_800_000_000)
+
+fn two_sensors() -> Bank<Int> { Bank<Int>.new(2, stale_after: 1m, window: 2m) }
+
+fn Bank.hear(edit self, sensor: Size, after: Duration, take value: T) {
+  expect @record(sensor, Reading { at: start + after, value }, start + after)
+}
+
+test "the backup takes over with its own samples, and gives way when the main sensor is back" {
+  var sensors = two_sensors()
+  sensors.hear(0, 0s, 1)
+  sensors.hear(1, 0s, 20)
+  sensors.hear(1, 50s, 21)
+  expect sensors.samples(start + 60s) == [1]
+  expect sensors.samples(start + 61s) == [20, 21]
+  expect sensors.samples(start + 111s).is_empty()
+
+  sensors.hear(1, 3m, 22)
+  sensors.hear(0, 3m, 2)
+  expect sensors.samples(start + 3m) == [2]
+}
+
+test "the window rolls on" {
+  var sensors = two_sensors()
+  for step in 0..10 { sensors.hear(0, 30s * step, step) }
+  expect sensors.samples(start + 270s) == [6, 7, 8, 9]
+}
+
+test "a reading that's repeated counts once, and goes stale" {
+  var sensors = two_sensors()
+  frozen = Reading { at: start, value: 7 }
+  expect sensors.record(0, frozen, start) and sensors.record(0, frozen, start + 30s)
+  expect sensors.samples(start + 30s) == [7]
+  expect not sensors.record(0, frozen, start + 61s)
+  expect sensors.in_use(start + 61s) is none
+}
+
+test "a reading from the future is refused, and doesn't push out good ones" {
+  var sensors = two_sensors()
+  sensors.hear(0, 0s, 1)
+  expect not sensors.record(0, Reading { at: start + each(6s, 24h * 9999), value: 2 }, start)
+  expect sensors.samples(start) == [1]
+}
+
+test "a sensor carries on after the clocks are set back" {
+  var sensors = two_sensors()
+  sensors.hear(0, 1h, 1)
+  expect sensors.in_use(start) is none
+  sensors.hear(0, 0s, 2)
+  expect sensors.samples(start) == [2]
+}
