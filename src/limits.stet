@@ -1,0 +1,100 @@
+// The office's thresholds, and whether a change in the weather calls for a special bulletin.
+import ./weather { Weather }
+
+pub type Measure = wind_knots | gust_knots | visibility_metres | ceiling_feet
+pub data Limit { measure: Measure, value: Int }
+
+// Whether the weather is on the bad side of this limit. A missing value is on neither side.
+pub fn Limit.is_crossed(self, seen: Weather) -> Bool {
+  claim if @measure is :ceiling_feet {
+    result
+      == (seen.sky is some(sky) and any layer in sky.layers {
+        layer.cover is :broken | :overcast and layer.base * 100 < @value
+      })
+  }
+
+  match @measure {
+    :wind_knots => seen.wind is some(wind) and wind.knots >= @value
+    :gust_knots => seen.wind is some(wind) and (wind.gust else wind.knots) >= @value
+    :visibility_metres => seen.visibility is some(metres) and metres < @value
+    :ceiling_feet => seen.sky is some(sky) and sky.ceiling() is some(base) and base * 100 < @value
+  }
+}
+
+pub fn Limit.is_clear(self, seen: Weather) -> Bool {
+  is_known = match @measure {
+    :wind_knots | :gust_knots => seen.wind is not none
+    :visibility_metres => seen.visibility is not none
+    :ceiling_feet => seen.sky is not none
+  }
+
+  is_known and not @is_crossed(seen)
+}
+
+// `better_since` is set while the weather is clear of a limit that was reported as crossed.
+pub data Watch { limit: Limit, better_since: Moment? = none }
+
+pub type Lookout {
+  pub readonly watches: List<Watch>,
+  pub readonly improvement_time: Duration,
+  pub readonly last_look: Moment? = none,
+}
+
+// After a longer gap between two looks, nobody can say that an improvement had no break in it.
+const longest_gap = 30s
+
+pub fn Lookout.new(limits: [Limit], improvement_time: Duration) -> Lookout {
+  claim result.watches == limits.map(limit => Watch { limit })
+  claim result.improvement_time == improvement_time
+
+  Lookout { watches: limits.map(limit => Watch { limit }), improvement_time }
+}
+
+// Starts, continues or breaks off the timing of each improvement.
+pub fn Lookout.look(edit self, reported: Weather, current: Weather, now: Moment) {
+  claim @watches.size == old @watches.size and @improvement_time == old @improvement_time
+  claim every at, watch in @watches { watch.limit == (old @watches)[at].limit }
+
+  // Any relapse or missing value stops the timing, and no timing is backdated.
+  claim every at, watch in @watches {
+    (watch.better_since is not none)
+        == (watch.limit.is_crossed(reported) and watch.limit.is_clear(current))
+      and if watch.better_since is some(since) {
+        since == now or since == (old @watches)[at].better_since
+      }
+  }
+
+  is_unbroken = @last_look is some(last) and last.is_within_last(longest_gap, now)
+  @last_look = now
+  for edit watch in @watches {
+    if not (watch.limit.is_crossed(reported) and watch.limit.is_clear(current)) {
+      watch.better_since = none
+    } else if watch.better_since is none or not is_unbroken {
+      watch.better_since = now
+    }
+  }
+}
+
+pub fn Lookout.has_worsened(self, reported: Weather, current: Weather) -> Bool {
+  @watches.any(watch => watch.limit.is_crossed(current) and not watch.limit.is_crossed(reported))
+}
+
+// A measure has to have been clear of every limit that it has passed for the whole time. Otherwise
+// ten minutes of thinner fog would let a moment of clear air be announced.
+pub fn Lookout.has_improved(self, now: Moment) -> Bool {
+  claim if result {
+    any watch in @watches {
+      watch.better_since is some(since) and now - since >= @improvement_time
+    }
+  }
+
+  @watches.any(watch => watch.better_since is not none and @has_settled(watch.limit.measure, now))
+}
+
+fn Lookout.has_settled(self, measure: Measure, now: Moment) -> Bool {
+  not @watches.any(watch => {
+    watch.limit.measure == measure
+      and watch.better_since is some(since)
+      and now - since < @improvement_time
+  })
+}
