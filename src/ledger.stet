@@ -1,0 +1,100 @@
+// The life of each bulletin: drafted, perhaps amended, issued, delivered and perhaps corrected.
+import ./bulletin { Bulletin, Kind, Station }
+import ./weather { Weather }
+
+// How long an issued bulletin is kept, so that it can be corrected.
+const kept_for = 24h
+
+// `measured` is what the sensors showed, whatever the observer has made of it since.
+pub data Draft { bulletin: Bulletin, measured: Weather, due: Moment }
+
+pub type Ledger {
+  pub readonly drafts: List<Draft> = [],
+  pub readonly issued: List<Bulletin> = [],  // the latest version of each
+  pub readonly outbox: List<Bulletin> = [],  // every version that the receiver hasn't answered
+  pub readonly last_number: Int = 0,
+  pub readonly last_routine: Moment? = none,
+}
+  // No two bulletins share a number, and they're issued in the order that they were drafted.
+  claim every i in 0..@drafts.size {
+    every j in 0..i { @drafts[j].bulletin.number < @drafts[i].bulletin.number }
+  }
+  claim every i in 0..@issued.size {
+    every j in 0..i { @issued[j].number < @issued[i].number }
+  }
+  claim every draft in @drafts {
+    every sent in @issued { sent.number < draft.bulletin.number }
+  }
+  claim every draft in @drafts { draft.bulletin.number <= @last_number }
+  claim every sent in @issued { sent.number <= @last_number }
+
+pub fn Ledger.new() -> Ledger { Ledger {} }
+
+// What a change in the weather is judged against. That's the last bulletin issued, unless a draft
+// is waiting: that one is sure to go out before any new draft could.
+pub fn Ledger.baseline(self) -> Weather {
+  if @drafts.last() is some(draft) { return draft.measured }
+  @issued.last()?.weather else Weather {}
+}
+
+pub fn Ledger.draft(
+  edit self,
+  station: Station,
+  kind: Kind,
+  measured: Weather,
+  now: Moment,
+  due: Moment,
+) -> Draft {
+  claim @drafts == old @drafts + [result] and @issued == old @issued and @outbox == old @outbox
+  claim result.bulletin.number == old @last_number + 1 == @last_number
+
+  @last_number += 1
+  if kind is :routine { @last_routine = now }
+  drafted = Draft {
+    bulletin: Bulletin { station, number: @last_number, kind, observed_at: now, weather: measured },
+    measured,
+    due,
+  }
+
+  @drafts.push(drafted)
+  drafted
+}
+
+// A draft from the future is left over from before the clock was set back, and mustn't wait for it.
+pub fn Draft.is_open(self, now: Moment) -> Bool { @bulletin.observed_at <= now < @due }
+
+pub fn Ledger.issue_due(edit self, now: Moment) -> List<Bulletin> {
+  claim every draft in @drafts { draft.bulletin.observed_at <= now < draft.due }
+  claim if every draft in old @drafts { draft.is_open(now) } { result.is_empty() }
+
+  last_due = @drafts.find_last_where(draft => not draft.is_open(now)) else return []
+  @issue_first(last_due + 1)
+}
+
+fn Ledger.issue_first(edit self, count: Size) -> List<Bulletin> {
+  require 1 <= count <= @drafts.size
+
+  // A draft leaves only for the outbox, as it stands and in its turn.
+  claim result == (old @drafts)[..count].map(draft => draft.bulletin)
+  claim @drafts == (old @drafts)[count..] and @outbox == old @outbox + result
+  claim @issued.last() == result.last()
+
+  leaving = @drafts[..count].map(draft => draft.bulletin)
+  oldest_kept = leaving[0].observed_at - kept_for
+  @drafts.remove_range(0, count)
+  @issued.remove_range(
+    0,
+    @issued.find_where(sent => sent.observed_at >= oldest_kept) else @issued.size,
+  )
+  @issued.extend(leaving)
+  @outbox.extend(leaving)
+  leaving
+}
+
+// Takes a version out of the outbox, once the receiver has accepted or rejected it.
+pub fn Ledger.settle(edit self, answered: Bulletin) {
+  require @outbox.first() == answered
+  claim old @outbox == [answered] + @outbox
+
+  _ = @outbox.remove(0)
+}
