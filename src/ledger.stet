@@ -1,5 +1,6 @@
 // The life of each bulletin: drafted, perhaps amended, issued, delivered and perhaps corrected.
 import ./bulletin { Bulletin, Kind, Station }
+import ./groups { Change }
 import ./weather { Weather }
 
 // How long an issued bulletin is kept, so that it can be corrected.
@@ -27,6 +28,35 @@ pub type Ledger {
   }
   claim every draft in @drafts { draft.bulletin.number <= @last_number }
   claim every sent in @issued { sent.number <= @last_number }
+
+  // The versions of one bulletin wait in the order of their corrections, so no two share a number.
+  claim every i in 0..@outbox.size {
+    every j in 0..i {
+      if @outbox[j].number == @outbox[i].number { @outbox[j].correction < @outbox[i].correction }
+    }
+  }
+  claim every waiting in @outbox {
+    every sent in @issued {
+      if sent.number == waiting.number { waiting.correction <= sent.correction }
+    }
+  }
+  claim every waiting in @outbox {
+    every draft in @drafts { waiting.number < draft.bulletin.number }
+  }
+  claim every waiting in @outbox { waiting.number <= @last_number }
+
+  // Nothing leaves the outbox, or changes in it, except by the receiver's answer.
+  claim every method except [settle] {
+    @outbox.size >= old @outbox.size and @outbox[..old @outbox.size] == old @outbox
+  }
+  claim every method { @last_number >= old @last_number }
+
+pub table Refusal | message: Str {
+  unknown         | "there's no such bulletin from the last 24 hours"
+  already_issued  | "that bulletin has been issued, so use correct"
+  still_a_draft   | "that bulletin is still a draft, so use amend"
+  no_change       | "the bulletin says that already"
+}
 
 pub fn Ledger.new() -> Ledger { Ledger {} }
 
@@ -89,6 +119,64 @@ fn Ledger.issue_first(edit self, count: Size) -> List<Bulletin> {
   @issued.extend(leaving)
   @outbox.extend(leaving)
   leaving
+}
+
+fn Ledger.find_draft(self, number: Int) -> Size {
+  @drafts.find_where(draft => draft.bulletin.number == number) else {
+    fail if @issued.any(sent => sent.number == number) {
+      Refusal.already_issued
+    } else {
+      Refusal.unknown
+    }
+  }
+}
+
+pub fn Ledger.amend(edit self, number: Int, changes: [Change]) -> Draft {
+  // Amending buys no more time, and can't touch what has been issued.
+  claim @drafts.map(draft => draft.due) == (old @drafts).map(draft => draft.due)
+  claim @issued == old @issued and @outbox == old @outbox
+
+  at = @find_draft(number)
+  edit amended = @drafts[at].bulletin
+  amended.weather = groups.apply(changes, amended.weather)
+  amended.is_reviewed = true
+  @drafts[at]
+}
+
+// Issues a draft early, along with any that are ahead of it.
+pub fn Ledger.release(edit self, number: Int) -> List<Bulletin> {
+  at = @find_draft(number)
+  @drafts[at].bulletin.is_reviewed = true
+  @issue_first(at + 1)
+}
+
+pub fn Ledger.correct(edit self, number: Int, changes: [Change]) -> Bulletin {
+  claim if fails { self == old self }
+  claim if succeeds {
+    result.number == number
+      and @issued.has(result)
+      and @outbox == old @outbox + [result]
+      and any earlier in old @issued {
+        earlier.number == number and result.correction == earlier.correction + 1
+      }
+  }
+
+  if @drafts.any(draft => draft.bulletin.number == number) { fail Refusal.still_a_draft }
+  at = @issued.find_where(sent => sent.number == number) else fail Refusal.unknown
+  latest = @issued[at]
+  changed = groups.apply(changes, latest.weather)
+  if changed == latest.weather { fail Refusal.no_change }
+
+  corrected = Bulletin {
+    ..latest,
+    weather: changed,
+    correction: latest.correction + 1,
+    is_reviewed: true,
+  }
+
+  @issued[at] = corrected
+  @outbox.push(corrected)
+  corrected
 }
 
 // Takes a version out of the outbox, once the receiver has accepted or rejected it.

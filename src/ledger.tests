@@ -1,4 +1,4 @@
-import ./helpers { nine_o_clock, weather_of }
+import ./helpers { changes, nine_o_clock, weather_of }
 
 // A routine draft that's due at 09:02, and a special that's due at 09:03.
 fn with_two_drafts() -> Ledger {
@@ -34,4 +34,40 @@ test "a bulletin is forgotten after a day, but still delivered" {
   _ = book.draft("EGXX", :routine, Weather {}, next_day, next_day)
   _ = book.issue_due(next_day)
   expect numbers(book.issued) == [2, 3] and numbers(book.outbox) == [1, 2, 3]
+}
+
+test "an amended draft goes out as amended, at the same time" {
+  var book = with_two_drafts()
+  _ = book.amend(1, changes("BKN010"))
+  expect book.issue_due(nine_o_clock + 2m)[0].text() == "METAR EGXX 010900Z /////KT 9999 BKN010="
+}
+
+test "a draft that's sent early takes the earlier ones with it" {
+  var book = with_two_drafts()
+  sent = book.release(2)
+  expect sent.map(each => (each.number, each.is_reviewed)) == [(1, false), (2, true)]
+}
+
+test "each bulletin's corrections count from one" {
+  var book = with_two_drafts()
+  _ = book.release(2)
+  _ = book.correct(1, changes("8000"))
+  _ = book.correct(2, changes("0300"))
+  _ = book.correct(1, changes("7000"))
+  expect book.outbox.map(each => (each.number, each.correction))
+    == [(1, 0), (2, 0), (1, 1), (2, 1), (1, 2)]
+
+  // A correction to an older bulletin doesn't make it the last one.
+  expect book.baseline() == weather_of("0300")
+}
+
+test "only drafts are amended, and only issued bulletins are corrected" {
+  var book = with_two_drafts()
+  _ = book.release(1)
+  expect book.amend(1, changes("0800")) fails :already_issued
+  expect book.release(1) fails :already_issued
+  expect book.amend(3, changes("0800")) fails :unknown
+  expect book.correct(2, changes("0800")) fails :still_a_draft
+  expect book.correct(3, changes("0800")) fails :unknown
+  expect book.correct(1, changes("9999")) fails :no_change
 }
