@@ -1,0 +1,71 @@
+// Decides what to draft and what to issue, given the weather and the time.
+import ./bulletin { Bulletin, Kind, Station }
+import ./ledger { Draft, Ledger }
+import ./limits { Lookout }
+import ./schedule { Schedule }
+import ./weather { Weather }
+
+pub data Desk { station: Station, routine: Schedule, amend_time: Duration, lookout: Lookout }
+
+pub data Progress { issued: List<Bulletin>, drafted: Draft? }
+
+pub fn Desk.advance(edit self, edit book: Ledger, current: Weather, now: Moment) -> Progress {
+  // A routine bulletin is drafted exactly when one is due.
+  claim (result.drafted?.bulletin.kind == :routine) == @routine.is_due(old book.last_routine, now)
+  claim book.last_routine
+    == if result.drafted?.bulletin.kind == :routine { now } else { old book.last_routine }
+
+  // A new draft has the current weather, and no other stays past its time.
+  claim if result.drafted is some(draft) {
+    book.drafts.last() == draft
+      and draft.bulletin.weather == current
+      and draft.measured == current
+      and draft.bulletin.observed_at == now
+      and draft.due == now + @amend_time
+  }
+
+  claim every draft in book.drafts { now < draft.due or draft == result.drafted }
+
+  // No limit is ever left crossed unless the newest draft, or else the last bulletin, shows it.
+  claim every watch in old @lookout.watches {
+    if watch.limit.is_crossed(current) {
+      if book.drafts.last() is some(draft) {
+        watch.limit.is_crossed(draft.measured)
+      } else {
+        book.issued.last() is some(sent) and watch.limit.is_crossed(sent.weather)
+      }
+    }
+  }
+
+  issued = book.issue_due(now)
+  reported = book.baseline()
+  @lookout.look(reported, current, now)
+  kind = @kind_needed(book.last_routine, reported, current, now)
+    else return Progress { issued, drafted: none }
+
+  Progress { issued, drafted: book.draft(@station, kind, current, now, now + @amend_time) }
+}
+
+// A routine bulletin does a special's job too, if both fall due at once.
+fn Desk.kind_needed(
+  self,
+  last_routine: Moment?,
+  reported: Weather,
+  current: Weather,
+  now: Moment,
+) -> Kind? {
+  // Every special has a reason: a limit that's newly crossed, or an improvement that has lasted.
+  claim if result == :special {
+    any watch in @lookout.watches {
+      (watch.limit.is_crossed(current) and not watch.limit.is_crossed(reported))
+        or (watch.better_since is some(since) and now - since >= @lookout.improvement_time)
+    }
+  }
+
+  if @routine.is_due(last_routine, now) { return :routine }
+  if @lookout.has_worsened(reported, current) or @lookout.has_improved(now) {
+    :special
+  } else {
+    none
+  }
+}
