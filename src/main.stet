@@ -1,7 +1,11 @@
 // bulletins CONFIG
 import cli
+import client
 import settings
+import sockets
+import web { Http }
 import ./config { Config }
+import ./keeper
 
 // Issues an airfield's routine and special weather bulletins, until it's stopped.
 data Options {
@@ -16,6 +20,12 @@ fn load_config() -> Config {
 
 fn main() -> u8 {
   _ = cli.read<Options>("bulletins") catch e { return cli.report(e) }
-  Console.print("keeping the bulletins of {load_config().station}")
+  office = load_config()
+
+  // The client's own log would block while nobody reads standard error.
+  with Http = client.new_pool(quiet: true) {
+    _ = sockets.until_signal([:int, :term], 10s, () => keeper.run(office))
+  }
+
   0
 }

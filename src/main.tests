@@ -1,7 +1,28 @@
 // These tests run the real main on a simulated machine, from 2027-03-01 at 09:00 UTC.
-import server/scenarios { peer_address, run_command, write_file }
+import server/scenarios {
+  FakeResponse, HostProcess, PeerRequest, Peers, becomes_true, peer_address, run_command, set_peer,
+  start_command, wait, write_file,
+}
 
-with scenarios
+with scenarios, Peers = World {}
+
+// The sensors at two sites. The backup site always sees 7 km.
+shared type World { metres: Int = 20_000, frozen_at: Moment? = none }
+
+World is Peers {
+  fn respond(edit self, request: PeerRequest) -> FakeResponse {
+    is_backup = request.peer == "backup"
+    fields: Text = match request.route {
+      ["GET", "wind"] => `"degrees": 268, "knots": 12`
+      ["GET", "visibility"] => "\"metres\": {if is_backup { 7000 } else { @metres }}"
+      ["GET", "cloud"] => `"layers": [{"oktas": 6, "feet": 2500}]`
+      else => return FakeResponse { status: 404 }
+    }
+
+    at = if is_backup { request.at } else { @frozen_at else request.at }
+    FakeResponse { body: "\{\"at\": \"{at}\", {fields}\}" }
+  }
+}
 
 fn office_config() -> Text {
   main_site = peer_address("main")
@@ -26,6 +47,12 @@ fn with_office(scene: fn()) {
   scenarios.run(main, autostart: false, files: [("office.json", office_config())], scene)
 }
 
+fn start_keeper() -> HostProcess { start_command("office.json") }
+
+fn says(program: HostProcess, within: Duration, text: Str) -> Bool {
+  becomes_true(within, () => program.stdout().contains(text))
+}
+
 test "a mistake in the config is named" {
   (right, wrong, message) = each(
     (`"EGXX"`, `"Heathrow"`, "four capital letters"),
@@ -43,5 +70,45 @@ test "a mistake in the config is named" {
     write_file("office.json", office_config().replace(right, wrong))
     outcome = run_command("office.json")
     expect outcome.exit_code == 2 and outcome.stderr.contains(message)
+  })
+}
+
+test "bulletins follow the schedule and the fog, with no observer" {
+  with_office(() => {
+    program = start_keeper()
+    program.close_input()
+    expect says(program, 22s, "issued 1: METAR EGXX 010900Z AUTO 27012KT 9999 BKN025=")
+
+    Peers.metres = 420
+    expect says(program, 12s, "draft 2")
+    expect says(program, 22s, "issued 2: SPECI EGXX 010900Z AUTO 27012KT 0400 BKN025=")
+
+    Peers.metres = 5000
+    expect not says(program, 60s, "draft 3")
+    expect says(program, 35s, "issued 3: SPECI EGXX 010902Z AUTO 27012KT 5000 BKN025=")
+    expect says(program, 3m, "09:05:00Z draft 4, open until 09:05:20: METAR EGXX 010905Z")
+
+    program.signal(:term)
+    expect program.wait_for_exit(1s) == 0
+  })
+}
+
+test "when a site fails, its backup is used, and what has none is missing" {
+  fault: scenarios.PeerResponse? = each(none, :down, :stall, :status(500))
+  with_office(() => {
+    program = start_keeper()
+    wait(1m)
+    if fault is some(response) {
+      set_peer("main", response)
+    } else {
+      Peers.frozen_at = Moment.from_ms(scenarios.checkpoint().at)
+    }
+
+    expect says(program, 30s, "visibility comes from sensor 2")
+    expect says(program, 5m, "issued 2: METAR EGXX 010905Z AUTO /////KT 7000 //////=")
+
+    set_peer("main", :ok)
+    Peers.frozen_at = none
+    expect says(program, 20s, "visibility sensor 1 works again")
   })
 }
