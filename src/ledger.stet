@@ -1,4 +1,5 @@
 // The life of each bulletin: drafted, perhaps amended, issued, delivered and perhaps corrected.
+import json { Json }
 import ./bulletin { Bulletin, Kind, Station }
 import ./groups { Change }
 import ./weather { Weather }
@@ -17,12 +18,15 @@ pub type Ledger {
   pub readonly last_routine: Moment? = none,
 }
   // No two bulletins share a number, and they're issued in the order that they were drafted.
+  // allow(slow-guard): few drafts are open at once.
   claim every i in 0..@drafts.size {
     every j in 0..i { @drafts[j].bulletin.number < @drafts[i].bulletin.number }
   }
+  // allow(slow-guard): only a day of bulletins is kept.
   claim every i in 0..@issued.size {
     every j in 0..i { @issued[j].number < @issued[i].number }
   }
+  // allow(slow-guard): few drafts are open at once.
   claim every draft in @drafts {
     every sent in @issued { sent.number < draft.bulletin.number }
   }
@@ -30,16 +34,19 @@ pub type Ledger {
   claim every sent in @issued { sent.number <= @last_number }
 
   // The versions of one bulletin wait in the order of their corrections, so no two share a number.
+  // allow(slow-guard): it is read once, and grows by some 50 a day while the receiver is down.
   claim every i in 0..@outbox.size {
     every j in 0..i {
       if @outbox[j].number == @outbox[i].number { @outbox[j].correction < @outbox[i].correction }
     }
   }
+  // allow(slow-guard): only a day of bulletins is kept.
   claim every waiting in @outbox {
     every sent in @issued {
       if sent.number == waiting.number { waiting.correction <= sent.correction }
     }
   }
+  // allow(slow-guard): few drafts are open at once.
   claim every waiting in @outbox {
     every draft in @drafts { waiting.number < draft.bulletin.number }
   }
@@ -50,6 +57,8 @@ pub type Ledger {
     @outbox.size >= old @outbox.size and @outbox[..old @outbox.size] == old @outbox
   }
   claim every method { @last_number >= old @last_number }
+
+pub Ledger is Json { is_saved = true }
 
 pub table Refusal | message: Str {
   unknown         | "there's no such bulletin from the last 24 hours"

@@ -1,30 +1,38 @@
-// bulletins CONFIG
+// bulletins CONFIG FOLDER
 import cli
 import client
+import io
 import settings
 import sockets
 import web { Http }
 import ./config { Config }
 import ./keeper
+import ./storage
 
 // Issues an airfield's routine and special weather bulletins, until it's stopped.
 data Options {
   config: cli.File,  // the office's sensors, schedule and limits, in JSON
+  folder: cli.File,  // where to keep the bulletins between runs
 }
 
-Options is cli.Cli { config as "CONFIG" }
+Options is cli.Cli { config as "CONFIG", folder as "FOLDER" }
 
 fn load_config() -> Config {
   settings.load(() => settings.read_json<Config>(cli.given<Options>().config.path()))
 }
 
 fn main() -> u8 {
-  _ = cli.read<Options>("bulletins") catch e { return cli.report(e) }
+  options = cli.read<Options>("bulletins") catch e { return cli.report(e) }
   office = load_config()
+  disk = storage.open(options.folder.path()) catch io.Error { reason: :busy, .. } {
+    return io.report(1, "bulletins: another copy is using {options.folder}")
+  }
+
+  book = disk.load() catch e { return io.report(1, "bulletins: can't read the ledger: {e}") }
 
   // The client's own log would block while nobody reads standard error.
   with Http = client.new_pool(quiet: true) {
-    _ = sockets.until_signal([:int, :term], 10s, () => keeper.run(office))
+    _ = sockets.until_signal([:int, :term], 10s, () => keeper.run(office, disk, book))
   }
 
   0

@@ -1,7 +1,7 @@
 // These tests run the real main on a simulated machine, from 2027-03-01 at 09:00 UTC.
 import server/scenarios {
-  FakeResponse, HostProcess, PeerRequest, Peers, becomes_true, peer_address, run_command, set_peer,
-  start_command, wait, write_file,
+  FakeResponse, HostProcess, PeerRequest, Peers, becomes_true, peer_address, read_file, run_command,
+  set_peer, start_command, wait, write_file,
 }
 
 with scenarios, Peers = World {}
@@ -47,7 +47,7 @@ fn with_office(scene: fn()) {
   scenarios.run(main, autostart: false, files: [("office.json", office_config())], scene)
 }
 
-fn start_keeper() -> HostProcess { start_command("office.json") }
+fn start_keeper() -> HostProcess { start_command("office.json data") }
 
 fn says(program: HostProcess, within: Duration, text: Str) -> Bool {
   becomes_true(within, () => program.stdout().contains(text))
@@ -68,7 +68,7 @@ test "a mistake in the config is named" {
 
   with_office(() => {
     write_file("office.json", office_config().replace(right, wrong))
-    outcome = run_command("office.json")
+    outcome = run_command("office.json data")
     expect outcome.exit_code == 2 and outcome.stderr.contains(message)
   })
 }
@@ -110,5 +110,47 @@ test "when a site fails, its backup is used, and what has none is missing" {
     set_peer("main", :ok)
     Peers.frozen_at = none
     expect says(program, 20s, "visibility sensor 1 works again")
+  })
+}
+
+test "after a restart, a draft goes out and changes are judged against it" {
+  with_office(() => {
+    Peers.metres = 400
+    first = start_keeper()
+    expect says(first, 2s, "draft 1")
+    first.signal(:kill)
+
+    second = start_keeper()
+    expect says(second, 22s, "issued 1: METAR EGXX 010900Z AUTO 27012KT 0400 BKN025=")
+    expect not says(second, 1m, "draft 2")
+  })
+}
+
+test "after a long stop, one routine bulletin is drafted, with the time that it was observed" {
+  with_office(() => {
+    first = start_keeper()
+    expect says(first, 22s, "issued 1")
+    first.signal(:kill)
+    wait(17m)
+
+    second = start_keeper()
+    expect says(second, 22s, "issued 2: METAR EGXX 010917Z")
+    expect not says(second, 1m, "draft 3")
+  })
+}
+
+test "a second copy refuses to start" {
+  with_office(() => {
+    expect says(start_keeper(), 2s, "draft 1")
+    outcome = run_command("office.json data")
+    expect outcome.exit_code == 1 and outcome.stderr.contains("another copy")
+  })
+}
+
+test "a damaged ledger is reported, and left as it is" {
+  with_office(() => {
+    write_file("data/ledger.json", `{"drafts": [`)
+    expect run_command("office.json data").exit_code == 1
+    expect read_file("data/ledger.json") == `{"drafts": [`
   })
 }
