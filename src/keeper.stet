@@ -1,7 +1,10 @@
 // The loop that owns the ledger. It never waits for a sensor, the receiver or the observer.
+import queue
 import tasks
+import ./bulletin { Bulletin }
 import ./config { Config }
 import ./console { Lines }
+import ./courier { Answer }
 import ./desk { Desk }
 import ./ledger { Ledger }
 import ./polling { Airfield }
@@ -11,12 +14,24 @@ import ./wording
 
 const tick = 1s
 
+type Event = answered(Bulletin, Answer)
+
+shared port Events = queue.Queue<Event> { handle }
+fn events(take request: queue.Request<Event>) -> queue.Response<Event> { Events.handle(request) }
+
+shared port Parcels = queue.Queue<Bulletin> { handle }
+
+fn parcels(take request: queue.Request<Bulletin>) -> queue.Response<Bulletin> {
+  Parcels.handle(request)
+}
+
 type Keeper {
   duty: Desk,
   book: Ledger,
   // This is none at first, since what a killed run wrote may not have reached the disk.
   saved: Ledger? = none,
   is_save_failing: Bool = false,
+  is_delivering: Bool = false,
   news: List<Text> = [],                // what to tell the observer after the next save
   sources: Map<Element, Text> = Map(),  // what the observer was last told of each
 }
@@ -24,22 +39,53 @@ type Keeper {
 // Runs until it's canceled.
 pub fn run(office: Config, disk: Storage, take book: Ledger) {
   var keeper = Keeper { duty: office.new_desk(), book }
-  with Airfield = office.new_sensors(), Lines = console.new_queue() {
+  with Airfield = office.new_sensors(),
+      Lines = console.new_queue(),
+      Events = queue.Queue<Event>.new(1),
+      Parcels = queue.Queue<Bulletin>.new(1) {
     pollers = polling.start(office)
     _ = tasks.all(
       () => keeper.keep(disk),
       () => polling.keep_polling(pollers, office.poll_every.duration()),
+      () => keep_delivering(config.url(office.deliver_to)),
       () => console.keep_printing(),
     )
   }
 }
 
+fn keep_delivering(receiver: Url) {
+  while queue.pop(parcels) is :ok(parcel) {
+    answer = courier.deliver(receiver, parcel) else return
+    if not queue.put(events, :answered(parcel, answer)) { return }
+  }
+}
+
 fn Keeper.keep(edit self, disk: Storage) {
+  var next: tasks.Next<Event> = :not_yet
   while not tasks.is_canceled() {
+    if next is :ok(event) { @handle(event) }
     @advance()
     as_cleanup(() => @save(disk))
     for line in replace(edit @news, []) { console.say(line) }
-    _ = tasks.sleep(tick)
+    if @next_parcel() is some(parcel) { @is_delivering = queue.try_put(parcels, parcel) }
+    next = tasks.limit_waits(tick, () => queue.pop(events))
+  }
+}
+
+fn Keeper.next_parcel(self) -> Bulletin? {
+  // Only what's on disk is sent, so a crash can't give its number to another text.
+  claim if result is some(parcel) { @saved is some(on_disk) and on_disk.outbox.first() == parcel }
+
+  if @is_delivering or @saved != @book { none } else { @book.outbox.first() }
+}
+
+fn Keeper.handle(edit self, event: Event) {
+  match event {
+    :answered(parcel, answer) => {
+      @book.settle(parcel)
+      @is_delivering = false
+      @news.push(wording.answered(parcel, answer))
+    }
   }
 }
 

@@ -1,13 +1,32 @@
 // These tests run the real main on a simulated machine, from 2027-03-01 at 09:00 UTC.
 import server/scenarios {
-  FakeResponse, HostProcess, PeerRequest, Peers, becomes_true, peer_address, read_file, run_command,
-  set_peer, start_command, wait, write_file,
+  FakeResponse, HostProcess, PeerRequest, Peers, becomes_true, consistently, peer_address,
+  read_file, run_command, set_disk_fault, set_peer, start_command, wait, write_file,
 }
 
 with scenarios, Peers = World {}
 
-// The sensors at two sites. The backup site always sees 7 km.
-shared type World { metres: Int = 20_000, frozen_at: Moment? = none }
+// The receiver, and the sensors at two sites. The backup site always sees 7 km.
+shared type World {
+  metres: Int = 20_000,
+  frozen_at: Moment? = none,
+  keys: Set<Text> = Set(),
+  received: Map<(Int, Int), Text> = Map(),
+}
+
+fn World.receive(edit self, request: PeerRequest) -> FakeResponse {
+  number = request.int_at("number")
+  correction = request.int_at("correction")
+  text = request.text_at("text")
+  is_new = @keys.add(request.header("idempotency-key") else panic("each try has a key"))
+
+  // A repeat has the same key and the same text, and nothing arrives ahead of its turn.
+  expect @received.get((number, correction)) == if is_new { none } else { text }
+  expect number == 1 or @received.has((number - 1, 0))
+  expect correction == 0 or @received.has((number, correction - 1))
+  @received[(number, correction)] = text
+  FakeResponse { status: 201 }
+}
 
 World is Peers {
   fn respond(edit self, request: PeerRequest) -> FakeResponse {
@@ -16,6 +35,7 @@ World is Peers {
       ["GET", "wind"] => `"degrees": 268, "knots": 12`
       ["GET", "visibility"] => "\"metres\": {if is_backup { 7000 } else { @metres }}"
       ["GET", "cloud"] => `"layers": [{"oktas": 6, "feet": 2500}]`
+      ["POST", "bulletins"] => return @receive(request)
       else => return FakeResponse { status: 404 }
     }
 
@@ -152,5 +172,56 @@ test "a damaged ledger is reported, and left as it is" {
     write_file("data/ledger.json", `{"drafts": [`)
     expect run_command("office.json data").exit_code == 1
     expect read_file("data/ledger.json") == `{"drafts": [`
+  })
+}
+
+test "bulletins are issued while the receiver fails, and arrive in order once it's back" {
+  fault: scenarios.PeerResponse = each(:down, :stall, :status(503), :status(401), :late(2s))
+  with_office(() => {
+    set_peer("receiver", fault)
+    program = start_keeper()
+    expect says(program, 22s, "issued 1")
+    Peers.metres = 400
+    expect says(program, 35s, "issued 2")
+
+    set_peer("receiver", :ok)
+    expect says(program, 45s, "delivered bulletin 2")
+    expect Peers.received.values() == [
+      "METAR EGXX 010900Z AUTO 27012KT 9999 BKN025=",
+      "SPECI EGXX 010900Z AUTO 27012KT 0400 BKN025=",
+    ]
+  })
+}
+
+test "a rejected bulletin is reported, and doesn't hold up the next" {
+  with_office(() => {
+    set_peer("receiver", :status(422))
+    since = scenarios.checkpoint()
+    program = start_keeper()
+    expect says(program, 22s, "REJECTED with status 422, and won't be sent again: bulletin 1")
+    Peers.metres = 400
+    expect says(program, 35s, "won't be sent again: bulletin 2")
+    expect since.outgoing_calls("POST").size == 2
+  })
+}
+
+test "while the disk is full the observer is warned, and delivery waits" {
+  with_office(() => {
+    program = start_keeper()
+    expect says(program, 2s, "draft 1")
+    set_disk_fault(:full)
+    expect says(program, 22s, "NOT SAVED")
+    expect consistently(10s, () => Peers.received.is_empty())
+    set_disk_fault(:ok)
+    expect says(program, 3s, "delivered bulletin 1")
+  })
+}
+
+test "bulletins go out with no console at all" {
+  with_office(() => {
+    program = start_keeper()
+    program.close_input()
+    program.close_output()
+    expect becomes_true(22s, () => Peers.received.size == 1)
   })
 }

@@ -1,6 +1,7 @@
 // How drafts, bulletins and sensors are shown to the observer.
 import time
 import ./bulletin { Bulletin }
+import ./courier { Answer }
 import ./ledger { Draft }
 import ./sensors { Element }
 
@@ -13,4 +14,16 @@ pub fn issued(sent: Bulletin) -> Text { "issued {sent.number}: {sent.text()}" }
 pub fn source(element: Element, in_use: Size?) -> Text {
   position = in_use else return "{element} is missing: no sensor is fresh"
   "{element} comes from sensor {position + 1}"
+}
+
+pub fn version(sent: Bulletin) -> Text {
+  if sent.correction == 0 { return "bulletin {sent.number}" }
+  "correction {sent.correction} to bulletin {sent.number}"
+}
+
+pub fn answered(sent: Bulletin, answer: Answer) -> Text {
+  match answer {
+    :accepted => "delivered {version(sent)}"
+    :rejected(status) => "REJECTED with status {status}, and won't be sent again: {version(sent)}"
+  }
 }

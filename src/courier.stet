@@ -1,0 +1,68 @@
+// Delivers a bulletin to the receiver, over HTTP.
+import backoff
+import json
+import tasks
+import web
+import ./bulletin { Bulletin }
+import ./console
+import ./wording
+
+const timeout = 10s
+const first_pause = 1s
+const longest_pause = 30s
+
+pub type Answer = accepted | rejected(status: u16)
+
+// Only 400 and 422 blame the bulletin itself. Any other failure would hit the next one too.
+fn answer_of(status: u16) -> Answer? {
+  match status {
+    200..=299 => :accepted
+    400 | 422 => :rejected(status)
+    else => none
+  }
+}
+
+// Tries until the receiver answers. Returns none if it's canceled first.
+pub fn deliver(receiver: Url, parcel: Bulletin) -> Answer? {
+  claim if result is some(answer) {
+    any post(_, posted) returned outcome {
+      posted == parcel
+        and outcome.status() is some(status)
+        and if answer is :accepted { 200 <= status < 300 } else { status == 400 or status == 422 }
+    }
+  }
+
+  var failures = 0
+  loop {
+    outcome = post(receiver, parcel)
+    if outcome.status() is some(status) and answer_of(status) is some(answer) { return answer }
+    if tasks.is_canceled() { return none }
+
+    failures += 1
+    pause = backoff.delay_after(failures, first_pause, longest_pause)
+    console.say(
+      "{wording.version(parcel)} isn't delivered yet, next try in {pause}: {outcome.describe()}"
+    )
+    if tasks.sleep(pause) is not :woke { return none }
+  }
+}
+
+// The key is the same at each try, even after a restart, so the receiver can drop a repeat. It has
+// the time in it because numbers start again in a new folder.
+fn post(receiver: Url, parcel: Bulletin) -> web.SendResult {
+  key = "{parcel.station}-{parcel.observed_at.seconds()}-{parcel.number}-{parcel.correction}"
+  body = json.object()
+    .put("station", parcel.station)
+    .put("number", parcel.number)
+    .put("correction", parcel.correction)
+    .put("text", parcel.text())
+    .finish()
+
+  web.send(receiver, web.Request {
+    method: "POST",
+    headers: [("idempotency-key", key)],
+    body: :json(body),
+    timeout,
+    status_only: true,
+  })
+}
