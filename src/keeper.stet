@@ -7,6 +7,7 @@ import ./console { Lines }
 import ./courier { Answer }
 import ./desk { Desk }
 import ./ledger { Ledger }
+import ./observer { Command }
 import ./polling { Airfield }
 import ./sensors { Element }
 import ./storage { Storage }
@@ -14,7 +15,7 @@ import ./wording
 
 const tick = 1s
 
-type Event = answered(Bulletin, Answer)
+type Event = answered(Bulletin, Answer) | typed(Command)
 
 shared port Events = queue.Queue<Event> { handle }
 fn events(take request: queue.Request<Event>) -> queue.Response<Event> { Events.handle(request) }
@@ -48,6 +49,7 @@ pub fn run(office: Config, disk: Storage, take book: Ledger) {
       () => keeper.keep(disk),
       () => polling.keep_polling(pollers, office.poll_every.duration()),
       () => keep_delivering(config.url(office.deliver_to)),
+      () => observer.keep_listening(command => { _ = queue.put(events, :typed(command)) }),
       () => console.keep_printing(),
     )
   }
@@ -86,6 +88,16 @@ fn Keeper.handle(edit self, event: Event) {
       @is_delivering = false
       @news.push(wording.answered(parcel, answer))
     }
+    :typed(command) => @obey(command) catch refusal { @news.push("refused: {refusal.message}") }
+  }
+}
+
+fn Keeper.obey(edit self, command: Command) {
+  match command {
+    :amend(number, changes) => @news.push(wording.draft(@book.amend(number, changes)))
+    :send(number) => @news.append(@book.release(number).map(sent => wording.issued(sent)))
+    :correct(number, changes) => @news.push(wording.issued(@book.correct(number, changes)))
+    :status => @news.append(@sources.values() + wording.status(@book))
   }
 }
 
@@ -107,14 +119,14 @@ fn Keeper.save(edit self, disk: Storage) {
   if @saved == @book { return }
   disk.save(@book) catch e {
     if not @is_save_failing or not @news.is_empty() {
-      @news.push("NOT SAVED, so delivery is on hold: {e}")
+      console.say("NOT SAVED, so delivery is on hold: {e}")
     }
 
     @is_save_failing = true
     return
   }
 
-  if @is_save_failing { @news.push("saved again, so delivery goes on") }
+  if @is_save_failing { console.say("saved again, so delivery goes on") }
   @is_save_failing = false
   @saved = @book
 }

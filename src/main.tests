@@ -225,3 +225,60 @@ test "bulletins go out with no console at all" {
     expect becomes_true(22s, () => Peers.received.size == 1)
   })
 }
+
+fn answers(program: HostProcess, command: Str, reply: Str) -> Bool {
+  seen = program.stdout().size
+  program.type_text("{command}\n")
+  becomes_true(1s, () => program.stdout()[seen..].contains(reply))
+}
+
+test "the observer amends, sends and corrects a bulletin" {
+  with_office(() => {
+    program = start_keeper()
+    expect says(program, 2s, "draft 1")
+    expect answers(program, "amend 1 8000 fog", "refused: FOG")
+    expect answers(program, "amend 1 8000 few010 ovc020", "open until 09:00:20")
+    expect answers(program, "send 1", "delivered bulletin 1")
+    expect answers(program, "correct 1 7000", "delivered correction 1 to bulletin 1")
+    expect answers(program, "correct 1 28014KT", "delivered correction 2 to bulletin 1")
+    expect answers(program, "status", "0 waiting for delivery")
+    expect Peers.received.values() == [
+      "METAR EGXX 010900Z 27012KT 8000 FEW010 OVC020=",
+      "METAR COR EGXX 010900Z 27012KT 7000 FEW010 OVC020 RMK COR1=",
+      "METAR COR EGXX 010900Z 28014KT 7000 FEW010 OVC020 RMK COR2=",
+    ]
+  })
+}
+
+test "a bulletin doesn't wait for an observer who's still typing" {
+  with_office(() => {
+    program = start_keeper()
+    program.type_text("amend 1 80")
+    expect says(program, 22s, "delivered bulletin 1")
+    expect answers(program, "00", "has been issued, so use correct")
+    expect Peers.received.values() == ["METAR EGXX 010900Z AUTO 27012KT 9999 BKN025="]
+  })
+}
+
+test "whatever fails, each bulletin that the observer saw issued arrives" {
+  with_office(() => {
+    first = simulate(() => {
+      program = start_command("office.json data", piped_input: "send 1\ncorrect 1 8000\n")
+      wait(2s)
+      program
+    })
+
+    first.signal(:kill)
+    second = start_keeper()
+    second.type_text("send 1\ncorrect 1 7000\n")
+    expect becomes_true(
+      1m,
+      () => Peers.received.values().any(text => text.contains("7000 ") and text.contains("COR")),
+    )
+
+    for line in first.stdout().lines() {
+      if line.contains("NOT SAVED") { break }
+      if line.cut_text("issued 1: ").1 is some(text) { expect Peers.received.values().has(text) }
+    }
+  })
+}

@@ -2,7 +2,7 @@
 import time
 import ./bulletin { Bulletin }
 import ./courier { Answer }
-import ./ledger { Draft }
+import ./ledger { Draft, Ledger }
 import ./sensors { Element }
 
 pub fn draft(open: Draft) -> Text {
@@ -26,4 +26,10 @@ pub fn answered(sent: Bulletin, answer: Answer) -> Text {
     :accepted => "delivered {version(sent)}"
     :rejected(status) => "REJECTED with status {status}, and won't be sent again: {version(sent)}"
   }
+}
+
+pub fn status(book: Ledger) -> List<Text> {
+  book.issued.last_items(1).map(sent => "last {issued(sent)}")
+    + book.drafts.map(open => draft(open))
+    + ["{book.outbox.size} waiting for delivery"]
 }
