@@ -23,3 +23,31 @@
    accepts or rejects it.
 6. A bulletin never changes silently: each correction has the next number, and no number is used for
    two texts.
+
+## Other rules
+- Limits are judged on the summaries as a bulletin would report them, about once a second. So a
+  sudden fog takes up to half of its window to count.
+- Wind is the mean over the window. It has a gust if the peak is 10 kt or more above that, and is VRB
+  if half of it cancels out. With no gust, a gust limit is judged on the mean. A change of direction
+  alone drafts nothing.
+- Visibility is the median, rounded down to 50 m below 800, to 100 m below 5000 and to 1 km above.
+  Cloud is the reading with the median ceiling (5 oktas or more). A tie goes to the worse.
+- A reading is ignored if it's out of range (such as over 300 kt), more than 5 s in the future, or
+  takes more than 5 s to come. The main sensor is used again as soon as it's fresh.
+- A draft holds the weather and the time of its drafting, and is never withdrawn. While it waits,
+  changes are judged against what the sensors showed for it, so a further worsening gets a draft of
+  its own and the same one doesn't.
+- An improvement past several limits of one measure has to have lasted past all of them. But any
+  bulletin reports all of the current weather, including an improvement that's still being timed.
+- A restart, or a jump of the clock that's backward or over 30 s, starts an improvement's time again.
+- If a routine and a special fall due together, only the routine is drafted.
+- At the first start, or after scheduled times were missed, one routine bulletin is drafted at once.
+  A draft that was left from before goes out with its own time.
+- A bulletin says AUTO unless the observer amended, sent or corrected it.
+- A bulletin can be corrected for at least 24 hours from its drafting. A correction goes out at once,
+  and is refused if it changes nothing.
+- Delivery is retried without end, at pauses that double from 1 s to 30 s. A 400 or 422 is a
+  rejection: the observer is told, and the next bulletin goes ahead.
+- While the ledger can't be saved, drafting and issuing go on, but delivery waits and the observer is
+  warned. Stopping the program then loses what wasn't saved, which is the one exception to rule 5.
+- Once 10,000 lines of the console are unread, further ones are dropped.
