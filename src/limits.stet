@@ -22,6 +22,12 @@ pub fn Limit.is_crossed(self, seen: Weather) -> Bool {
 }
 
 pub fn Limit.is_clear(self, seen: Weather) -> Bool {
+  // A sensor that has failed is never taken for good weather.
+  claim if seen.wind is none and @measure is :wind_knots | :gust_knots { not result }
+  claim if seen.visibility is none and @measure is :visibility_metres { not result }
+  claim if seen.sky is none and @measure is :ceiling_feet { not result }
+  claim if @is_crossed(seen) { not result }
+
   is_known = match @measure {
     :wind_knots | :gust_knots => seen.wind is not none
     :visibility_metres => seen.visibility is not none
