@@ -1,11 +1,25 @@
 // The office's thresholds, and whether a change in the weather calls for a special bulletin.
-import ./weather { Weather }
+import ./weather { Weather, Wind }
 
 pub type Measure = wind_knots | gust_knots | visibility_metres | ceiling_feet
 pub data Limit { measure: Measure, value: Int }
 
 // Whether the weather is on the bad side of this limit. A missing value is on neither side.
 pub fn Limit.is_crossed(self, seen: Weather) -> Bool {
+  // Wind crosses a limit by reaching it, and visibility and cloud by falling below it.
+  claim if @measure is :wind_knots { result == (seen.wind is some(wind) and wind.knots >= @value) }
+  claim if @measure is :gust_knots {
+    result == match seen.wind {
+      some(Wind { gust: some(peak), .. }) => peak >= @value
+      some(steady) => steady.knots >= @value
+      none => false
+    }
+  }
+
+  claim if @measure is :visibility_metres {
+    result == (seen.visibility is some(metres) and metres < @value)
+  }
+
   claim if @measure is :ceiling_feet {
     result
       == (seen.sky is some(sky) and any layer in sky.layers {
@@ -27,6 +41,17 @@ pub fn Limit.is_clear(self, seen: Weather) -> Bool {
   claim if seen.visibility is none and @measure is :visibility_metres { not result }
   claim if seen.sky is none and @measure is :ceiling_feet { not result }
   claim if @is_crossed(seen) { not result }
+
+  // A value that's known is on one side or the other, whatever else is missing.
+  claim if seen.wind is not none and @measure is :wind_knots | :gust_knots {
+    result or @is_crossed(seen)
+  }
+
+  claim if seen.visibility is not none and @measure is :visibility_metres {
+    result or @is_crossed(seen)
+  }
+
+  claim if seen.sky is not none and @measure is :ceiling_feet { result or @is_crossed(seen) }
 
   is_known = match @measure {
     :wind_knots | :gust_knots => seen.wind is not none
