@@ -32,6 +32,7 @@
   alone drafts nothing.
 - Visibility is the median, rounded down to 50 m below 800, to 100 m below 5000 and to 1 km above.
   Cloud is the reading with the median ceiling (5 oktas or more). A tie goes to the worse.
+- A visibility of 9999 means 10 km or more, and is below no limit. So a higher limit acts as 10 km.
 - A reading is ignored if it's out of range (such as over 300 kt), more than 5 s in the future, or
   takes more than 5 s to come. The main sensor is used again as soon as it's fresh.
 - A draft holds the weather and the time of its drafting, and is never withdrawn. While it waits,

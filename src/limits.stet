@@ -1,8 +1,15 @@
 // The office's thresholds, and whether a change in the weather calls for a special bulletin.
-import ./weather { Weather, Wind }
+import ./weather { Weather, Wind, ten_km_or_more }
 
 pub type Measure = wind_knots | gust_knots | visibility_metres | ceiling_feet
 pub data Limit { measure: Measure, value: Int }
+
+spec fn is_perfect_day(seen: Weather) -> Bool {
+  seen.wind is some(Wind { knots: 0, gust: none, .. })
+    and seen.visibility == 9999
+    and seen.sky is some(sky)
+    and sky.layers.is_empty()
+}
 
 // Whether the weather is on the bad side of this limit. A missing value is on neither side.
 pub fn Limit.is_crossed(self, seen: Weather) -> Bool {
@@ -17,7 +24,7 @@ pub fn Limit.is_crossed(self, seen: Weather) -> Bool {
   }
 
   claim if @measure is :visibility_metres {
-    result == (seen.visibility is some(metres) and metres < @value)
+    result == (seen.visibility is some(metres) and metres < @value and metres != 9999)
   }
 
   claim if @measure is :ceiling_feet {
@@ -27,10 +34,13 @@ pub fn Limit.is_crossed(self, seen: Weather) -> Bool {
       })
   }
 
+  // A perfect day crosses no limit. If it did, no weather could worsen past that one.
+  claim if @value > 0 and is_perfect_day(seen) { not result }
+
   match @measure {
     :wind_knots => seen.wind is some(wind) and wind.knots >= @value
     :gust_knots => seen.wind is some(wind) and (wind.gust else wind.knots) >= @value
-    :visibility_metres => seen.visibility is some(metres) and metres < @value
+    :visibility_metres => seen.visibility is some(metres) and metres < min(@value, ten_km_or_more)
     :ceiling_feet => seen.sky is some(sky) and sky.ceiling() is some(base) and base * 100 < @value
   }
 }

@@ -40,6 +40,12 @@ test "these are not" {
   expect not new_lookout().has_worsened(weather_of(before), weather_of(after))
 }
 
+test "a fall from 10 km or more crosses a limit of 10 km or more" {
+  lookout = Lookout.new([Limit { measure: :visibility_metres, value: each(10_000, 20_000) }], 10m)
+  expect lookout.has_worsened(weather_of("9999"), weather_of(each("9000", "0000")))
+  expect not lookout.has_worsened(weather_of("////"), weather_of("9999"))
+}
+
 test "a jump of the clock starts an improvement's time again" {
   var lookout = new_lookout(20s)
   fog = weather_of("0400")

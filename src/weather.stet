@@ -1,8 +1,11 @@
 // The weather as a bulletin reports it.
 
+// The highest visibility that METAR can give.
+pub const ten_km_or_more = 9999
+
 pub type Knots = Int where 0 <= it <= 999
 pub type Bearing = Int where 10 <= it <= 360 and it % 10 == 0
-pub type Metres = Int where 0 <= it <= 9999  // 9999 stands for 10 km or more.
+pub type Metres = Int where 0 <= it <= 9999
 pub type HundredsOfFeet = Int where 0 <= it <= 999
 
 // A calm or variable wind has no direction.
