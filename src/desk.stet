@@ -37,6 +37,11 @@ pub fn Desk.advance(edit self, edit book: Ledger, current: Weather, now: Moment)
     }
   }
 
+  // An improvement that has lasted is drafted.
+  claim every watch in @lookout.watches {
+    if @lookout.has_lasted(watch, now) { result.drafted is not none }
+  }
+
   issued = book.issue_due(now)
   reported = book.baseline()
   @lookout.look(reported, current, now)

@@ -91,6 +91,10 @@ pub fn Lookout.new(limits: [Limit], improvement_time: Duration) -> Lookout {
   Lookout { watches: limits.map(limit => Watch { limit }), improvement_time }
 }
 
+pub spec fn Lookout.has_just_looked(self, now: Moment) -> Bool {
+  @last_look is some(last) and 0s <= now - last <= 30s
+}
+
 // Starts, continues or breaks off the timing of each improvement.
 pub fn Lookout.look(edit self, reported: Weather, current: Weather, now: Moment) {
   claim @watches.size == old @watches.size and @improvement_time == old @improvement_time
@@ -103,6 +107,19 @@ pub fn Lookout.look(edit self, reported: Weather, current: Weather, now: Moment)
       and if watch.better_since is some(since) {
         since == now or since == (old @watches)[at].better_since
       }
+  }
+
+  // A timer keeps its start for as long as the looks are at most 30 s apart, and only for so long.
+  claim @last_look == now
+  claim every at, watch in @watches {
+    if watch.better_since is some(since) {
+      since
+        == if (old self).has_just_looked(now) {
+          (old @watches)[at].better_since else now
+        } else {
+          now
+        }
+    }
   }
 
   is_unbroken = @last_look is some(last) and last.is_within_last(longest_gap, now)
@@ -120,6 +137,16 @@ pub fn Lookout.has_worsened(self, reported: Weather, current: Weather) -> Bool {
   @watches.any(watch => watch.limit.is_crossed(current) and not watch.limit.is_crossed(reported))
 }
 
+// This watch's timer has run for the set time, and so has every other that's running on its
+// measure.
+pub spec fn Lookout.has_lasted(self, watch: Watch, now: Moment) -> Bool {
+  watch.better_since is not none and every other in @watches {
+    if other.limit.measure == watch.limit.measure and other.better_since is some(since) {
+      now - since >= @improvement_time
+    }
+  }
+}
+
 // A measure has to have been clear of every limit that it has passed for the whole time. Otherwise
 // ten minutes of thinner fog would let a moment of clear air be announced.
 pub fn Lookout.has_improved(self, now: Moment) -> Bool {
@@ -128,6 +155,8 @@ pub fn Lookout.has_improved(self, now: Moment) -> Bool {
       watch.better_since is some(since) and now - since >= @improvement_time
     }
   }
+
+  claim result == any watch in @watches { @has_lasted(watch, now) }
 
   @watches.any(watch => watch.better_since is not none and @has_settled(watch.limit.measure, now))
 }
