@@ -9,6 +9,14 @@ pub data Desk { station: Station, routine: Schedule, amend_time: Duration, looko
 
 pub data Progress { issued: List<Bulletin>, drafted: Draft? }
 
+// The weather in the last bulletin issued, or what the sensors showed for a draft that's waiting to
+// follow it. A draft that has just been made doesn't count.
+pub spec fn last_report(book: Ledger, just_drafted: Draft?) -> Weather {
+  waiting = book.drafts.size - if just_drafted is none { 0 } else { 1 }
+  if waiting > 0 { return book.drafts[waiting - 1].measured }
+  if book.issued.last() is some(sent) { sent.weather } else { Weather {} }
+}
+
 pub fn Desk.advance(edit self, edit book: Ledger, current: Weather, now: Moment) -> Progress {
   // A routine bulletin is drafted exactly when one is due.
   claim (result.drafted?.bulletin.kind == :routine) == @routine.is_due(old book.last_routine, now)
@@ -26,6 +34,19 @@ pub fn Desk.advance(edit self, edit book: Ledger, current: Weather, now: Moment)
 
   claim every draft in book.drafts { now < draft.due or draft == result.drafted }
 
+  // A draft leaves only for the outbox, and none does while they're all still open.
+  claim (old book.drafts).map(draft => draft.bulletin).first_items(result.issued.size)
+    == result.issued
+  claim result.issued.size <= old book.drafts.size
+    and book.drafts
+      == (old book.drafts)[result.issued.size..]
+        + if result.drafted is some(draft) { [draft] } else { [] }
+  claim book.outbox == old book.outbox + result.issued
+  claim book.issued.last() == (result.issued.last() else (old book.issued).last())
+  claim if every draft in old book.drafts { draft.bulletin.observed_at <= now < draft.due } {
+    result.issued.is_empty()
+  }
+
   // No limit is ever left crossed unless the newest draft, or else the last bulletin, shows it.
   claim every watch in old @lookout.watches {
     if watch.limit.is_crossed(current) {
@@ -34,6 +55,26 @@ pub fn Desk.advance(edit self, edit book: Ledger, current: Weather, now: Moment)
       } else {
         book.issued.last() is some(sent) and watch.limit.is_crossed(sent.weather)
       }
+    }
+  }
+
+  // Improvements are timed against the last report, from the first of an unbroken run of looks.
+  claim @lookout.is_after_look(old @lookout, last_report(book, result.drafted), current, now)
+
+  // Unless a routine bulletin is drafted, a special is drafted exactly when there's a reason for
+  // it.
+  claim if result.drafted?.bulletin.kind != :routine {
+    (result.drafted is not none) == any watch in @lookout.watches {
+      (watch.limit.is_crossed(current)
+          and not watch.limit.is_crossed(last_report(book, result.drafted)))
+        or @lookout.has_lasted(watch, now)
+    }
+  }
+
+  // Nobody is alerted by a special that's on the same side of every limit as the report before it.
+  claim if result.drafted?.bulletin.kind == :special {
+    any watch in @lookout.watches {
+      watch.limit.is_crossed(current) != watch.limit.is_crossed(last_report(book, result.drafted))
     }
   }
 

@@ -72,6 +72,10 @@ pub fn Ledger.new() -> Ledger { Ledger {} }
 // What a change in the weather is judged against. That's the last bulletin issued, unless a draft
 // is waiting: that one is sure to go out before any new draft could.
 pub fn Ledger.baseline(self) -> Weather {
+  claim if @drafts.last() is some(newest) { result == newest.measured }
+  claim if @drafts.is_empty() and @issued.last() is some(sent) { result == sent.weather }
+  claim if @drafts.is_empty() and @issued.is_empty() { result == Weather {} }
+
   if @drafts.last() is some(draft) { return draft.measured }
   @issued.last()?.weather else Weather {}
 }
@@ -105,6 +109,13 @@ pub fn Draft.is_open(self, now: Moment) -> Bool { @bulletin.observed_at <= now <
 pub fn Ledger.issue_due(edit self, now: Moment) -> List<Bulletin> {
   claim every draft in @drafts { draft.bulletin.observed_at <= now < draft.due }
   claim if every draft in old @drafts { draft.is_open(now) } { result.is_empty() }
+
+  // What's issued is the oldest drafts as they stand, and the newest of those is the last bulletin.
+  claim result.size <= old @drafts.size
+    and result == (old @drafts)[..result.size].map(draft => draft.bulletin)
+    and @drafts == (old @drafts)[result.size..]
+  claim @outbox == old @outbox + result
+  claim if result.is_empty() { self == old self } else { @issued.last() == result.last() }
 
   last_due = @drafts.find_last_where(draft => not draft.is_open(now)) else return []
   @issue_first(last_due + 1)

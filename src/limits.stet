@@ -95,6 +95,29 @@ pub spec fn Lookout.has_just_looked(self, now: Moment) -> Bool {
   @last_look is some(last) and 0s <= now - last <= 30s
 }
 
+// Whether this is what `before` has to become, by one look at the weather.
+pub spec fn Lookout.is_after_look(
+  self,
+  before: Lookout,
+  reported: Weather,
+  current: Weather,
+  now: Moment,
+) -> Bool {
+  @improvement_time == before.improvement_time
+    and @last_look == now
+    and @watches.size == before.watches.size
+    and every at, watch in @watches {
+      watch.limit == before.watches[at].limit
+        and if not (watch.limit.is_crossed(reported) and watch.limit.is_clear(current)) {
+          watch.better_since is none
+        } else if before.has_just_looked(now) and before.watches[at].better_since is some(since) {
+          watch.better_since == since
+        } else {
+          watch.better_since == now
+        }
+    }
+}
+
 // Starts, continues or breaks off the timing of each improvement.
 pub fn Lookout.look(edit self, reported: Weather, current: Weather, now: Moment) {
   claim @watches.size == old @watches.size and @improvement_time == old @improvement_time
@@ -110,17 +133,7 @@ pub fn Lookout.look(edit self, reported: Weather, current: Weather, now: Moment)
   }
 
   // A timer keeps its start for as long as the looks are at most 30 s apart, and only for so long.
-  claim @last_look == now
-  claim every at, watch in @watches {
-    if watch.better_since is some(since) {
-      since
-        == if (old self).has_just_looked(now) {
-          (old @watches)[at].better_since else now
-        } else {
-          now
-        }
-    }
-  }
+  claim @is_after_look(old self, reported, current, now)
 
   is_unbroken = @last_look is some(last) and last.is_within_last(longest_gap, now)
   @last_look = now
