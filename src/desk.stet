@@ -47,6 +47,8 @@ pub fn Desk.advance(edit self, edit book: Ledger, current: Weather, now: Moment)
     result.issued.is_empty()
   }
 
+  claim if result.issued.is_empty() and result.drafted is none { book == old book }
+
   // No limit is ever left crossed unless the newest draft, or else the last bulletin, shows it.
   claim every watch in old @lookout.watches {
     if watch.limit.is_crossed(current) {

@@ -80,6 +80,10 @@ pub type Lookout {
   pub readonly improvement_time: Duration,
   pub readonly last_look: Moment? = none,
 }
+  // No timer starts in the future, even after the clock is set back.
+  claim every watch in @watches {
+    if watch.better_since is some(since) { @last_look is some(last) and since <= last }
+  }
 
 // After a longer gap between two looks, nobody can say that an improvement had no break in it.
 const longest_gap = 30s
