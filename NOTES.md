@@ -44,6 +44,8 @@
 - If a routine and a special fall due together, only the routine is drafted.
 - At the first start, or after scheduled times were missed, one routine bulletin is drafted at once.
   A draft that was left from before goes out with its own time.
+- If the clock is set back to more than a period before the last routine bulletin, another is drafted
+  at once. After a smaller step back, the scheduled times that had already passed aren't repeated.
 - A bulletin says AUTO unless the observer amended, sent or corrected it.
 - A bulletin can be corrected for at least 24 hours from its drafting. A correction goes out at once,
   and is refused if it changes nothing.

@@ -18,6 +18,8 @@ pub spec fn last_report(book: Ledger, just_drafted: Draft?) -> Weather {
 }
 
 pub fn Desk.advance(edit self, edit book: Ledger, current: Weather, now: Moment) -> Progress {
+  claim @station == old @station and @routine == old @routine and @amend_time == old @amend_time
+
   // A routine bulletin is drafted exactly when one is due.
   claim (result.drafted?.bulletin.kind == :routine) == @routine.is_due(old book.last_routine, now)
   claim book.last_routine

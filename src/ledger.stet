@@ -58,6 +58,9 @@ pub type Ledger {
   }
   claim every method { @last_number >= old @last_number }
 
+  // Neither the observer nor the receiver can move the schedule.
+  claim every method except [draft] { @last_routine == old @last_routine }
+
 pub Ledger is Json { is_saved = true }
 
 pub table Refusal | message: Str {
