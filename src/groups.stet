@@ -29,9 +29,21 @@ fn encode_sky(sky: Sky) -> Text {
 // A new value for one part of the weather. With none, it marks that part missing.
 pub type Change = wind(Wind?) | visibility(Metres?) | sky(Sky?)
 
+// Each part that's given takes its new value, the last if there are several, and the rest stay.
+pub spec fn is_applied(changes: [Change], before: Weather, after: Weather) -> Bool {
+  (changes.last_where(change => change is :wind(_)) else :wind(before.wind)) == :wind(after.wind)
+    and (changes.last_where(change => change is :visibility(_)) else :visibility(before.visibility))
+      == :visibility(after.visibility)
+    and (changes.last_where(change => change is :sky(_)) else :sky(before.sky)) == :sky(after.sky)
+}
+
 pub fn apply(changes: [Change], original: Weather) -> Weather {
+  claim is_applied(changes, original, result)
+
   var changed = copy original
-  for change in changes {
+  for done, change in changes {
+    invariant is_applied(changes[..done], original, changed)
+
     match change {
       :wind(wind) => changed.wind = wind
       :visibility(metres) => changed.visibility = metres

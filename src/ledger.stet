@@ -132,6 +132,12 @@ fn Ledger.issue_first(edit self, count: Size) -> List<Bulletin> {
   claim @drafts == (old @drafts)[count..] and @outbox == old @outbox + result
   claim @issued.last() == result.last()
 
+  // A bulletin can be corrected until one that was drafted over 24 hours after it is issued.
+  claim every sent in result { @issued.has(sent) }
+  claim every sent in old @issued {
+    if result[0].observed_at - sent.observed_at <= 24h { @issued.has(sent) }
+  }
+
   leaving = @drafts[..count].map(draft => draft.bulletin)
   oldest_kept = leaving[0].observed_at - kept_for
   @drafts.remove_range(0, count)
@@ -154,7 +160,30 @@ fn Ledger.find_draft(self, number: Int) -> Size {
   }
 }
 
+pub spec fn Ledger.has_draft(self, number: Int) -> Bool {
+  any draft in @drafts { draft.bulletin.number == number }
+}
+
 pub fn Ledger.amend(edit self, number: Int, changes: [Change]) -> Draft {
+  claim succeeds == (old self).has_draft(number)
+  claim if fails { self == old self }
+
+  // The given groups of that draft change. The rest of it stays, and so does every other draft.
+  claim @drafts.size == old @drafts.size and @last_number == old @last_number
+  claim if succeeds {
+    every at, before in old @drafts {
+      if before.bulletin.number == number {
+        @drafts[at] == result
+          and groups.is_applied(changes, before.bulletin.weather, result.bulletin.weather)
+          and result.bulletin
+            == Bulletin { ..before.bulletin, weather: result.bulletin.weather, is_reviewed: true }
+          and result.measured == before.measured
+      } else {
+        @drafts[at] == before
+      }
+    }
+  }
+
   // Amending buys no more time, and can't touch what has been issued.
   claim @drafts.map(draft => draft.due) == (old @drafts).map(draft => draft.due)
   claim @issued == old @issued and @outbox == old @outbox
@@ -168,6 +197,22 @@ pub fn Ledger.amend(edit self, number: Int, changes: [Change]) -> Draft {
 
 // Issues a draft early, along with any that are ahead of it.
 pub fn Ledger.release(edit self, number: Int) -> List<Bulletin> {
+  claim succeeds == (old self).has_draft(number)
+  claim if fails { self == old self }
+
+  // The drafts up to that one go out as they stand, and it alone is marked as reviewed.
+  claim if succeeds {
+    result.last()?.number == number
+      and result.size <= old @drafts.size
+      and every at, sent in result {
+        before = (old @drafts)[at].bulletin
+        sent == Bulletin { ..before, is_reviewed: before.is_reviewed or before.number == number }
+      }
+      and @drafts == (old @drafts)[result.size..]
+      and @outbox == old @outbox + result
+      and @issued.last() == result.last()
+  }
+
   at = @find_draft(number)
   @drafts[at].bulletin.is_reviewed = true
   @issue_first(at + 1)
@@ -182,6 +227,33 @@ pub fn Ledger.correct(edit self, number: Int, changes: [Change]) -> Bulletin {
       and any earlier in old @issued {
         earlier.number == number and result.correction == earlier.correction + 1
       }
+  }
+
+  // A correction is accepted exactly when it would change an issued bulletin.
+  claim succeeds == any before in old @issued {
+    before.number == number and not groups.is_applied(changes, before.weather, before.weather)
+  }
+
+  // The given groups of that bulletin change. The rest of it stays, and so does every other
+  // bulletin.
+  claim @issued.size == old @issued.size
+    and @drafts == old @drafts
+    and @last_number == old @last_number
+  claim if succeeds {
+    every at, before in old @issued {
+      if before.number == number {
+        @issued[at] == result
+          and groups.is_applied(changes, before.weather, result.weather)
+          and result == Bulletin {
+            ..before,
+            weather: result.weather,
+            correction: result.correction,
+            is_reviewed: true,
+          }
+      } else {
+        @issued[at] == before
+      }
+    }
   }
 
   if @drafts.any(draft => draft.bulletin.number == number) { fail Refusal.still_a_draft }
@@ -206,6 +278,7 @@ pub fn Ledger.correct(edit self, number: Int, changes: [Change]) -> Bulletin {
 pub fn Ledger.settle(edit self, answered: Bulletin) {
   require @outbox.first() == answered
   claim old @outbox == [answered] + @outbox
+  claim @drafts == old @drafts and @issued == old @issued
 
   _ = @outbox.remove(0)
 }
