@@ -10,7 +10,7 @@ pub data Reading<T> { at: Moment, value: T }
 pub type Bank<T> {
   pub readonly histories: List<List<Reading<T>>>,
   pub readonly stale_after: Duration,
-  window: Duration,
+  pub readonly window: Duration,
 }
 
 pub fn Bank.new<T>(sensor_count: Size, stale_after: Duration, window: Duration) -> Bank<T> {
@@ -31,9 +31,41 @@ fn Bank.is_fresh(self, at: Moment, now: Moment) -> Bool {
   -allowed_skew <= now - at <= @stale_after
 }
 
+// Whether this is what `before` has to become when it's offered a reading. A fresh one becomes its
+// sensor's latest, after those of the window before it. Nothing else changes.
+pub spec fn Bank.is_after_reading(
+  self,
+  before: Bank<T>,
+  sensor: Int,
+  reading: Reading<T>,
+  now: Moment,
+) -> Bool {
+  @stale_after == before.stale_after
+    and @window == before.window
+    and @histories.size == before.histories.size
+    and every each, history in before.histories {
+      if each == sensor and -5s <= now - reading.at <= before.stale_after {
+        identical(
+          @histories[each],
+          history.filter(earlier => reading.at - @window < earlier.at < reading.at) + [reading],
+        )
+      } else {
+        identical(@histories[each], history)
+      }
+    }
+}
+
 // Returns false, and keeps nothing, if the reading is already stale or is from the future.
 pub fn Bank.record(edit self, sensor: Size, take reading: Reading<T>, now: Moment) -> Bool {
   require sensor < @histories.size
+  claim result == (-5s <= now - old reading.at <= @stale_after)
+  claim @is_after_reading(old self, sensor, old reading, now)
+
+  // A good reading brings its sensor back, and no reading puts a working sensor out of use.
+  claim if result { @has_fresh_reading(sensor, now) }
+  claim every each in 0..@histories.size {
+    if (old self).has_fresh_reading(each, now) { @has_fresh_reading(each, now) }
+  }
 
   if not @is_fresh(reading.at, now) { return false }
 

@@ -11,6 +11,25 @@ pub data Sensors { wind: Bank<WindSample>, visibility: Bank<Metres>, cloud: Bank
 // `sensor` is a position among those of the sample's kind. Returns false if the reading isn't
 // fresh.
 pub fn Sensors.record(edit self, sensor: Size, reading: Reading<Sample>, now: Moment) -> Bool {
+  // The reading goes to its own sensor with its own time, and the other kinds are left alone.
+  claim if reading.value is :wind(value) {
+    @wind.is_after_reading(old @wind, sensor, Reading { at: reading.at, value }, now)
+  } else {
+    identical(@wind, old @wind)
+  }
+
+  claim if reading.value is :visibility(value) {
+    @visibility.is_after_reading(old @visibility, sensor, Reading { at: reading.at, value }, now)
+  } else {
+    identical(@visibility, old @visibility)
+  }
+
+  claim if reading.value is :cloud(value) {
+    @cloud.is_after_reading(old @cloud, sensor, Reading { at: reading.at, value }, now)
+  } else {
+    identical(@cloud, old @cloud)
+  }
+
   at = reading.at
   match reading.value {
     :wind(value) => @wind.record(sensor, Reading { at, value }, now)
