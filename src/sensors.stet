@@ -52,6 +52,11 @@ pub fn Sensors.weather(self, now: Moment) -> Weather {
   claim (result.visibility is none) == @visibility.is_all_stale(now)
   claim (result.sky is none) == @cloud.is_all_stale(now)
 
+  claim result.wind?.knots == summary.wind(@wind.samples(now))?.knots
+  claim result.wind?.gust == summary.wind(@wind.samples(now))?.gust
+  claim result.visibility == summary.visibility(@visibility.samples(now))
+  claim result.sky == summary.sky(@cloud.samples(now))
+
   Weather {
     wind: summary.wind(@wind.samples(now)),
     visibility: summary.visibility(@visibility.samples(now)),

@@ -10,6 +10,24 @@ pub data WindSample { degrees: Degrees, knots: Knots }
 pub fn wind(samples: [WindSample]) -> Wind? {
   claim (result is none) == samples.is_empty()
 
+  // The speed is the mean to the nearest knot, and a gust is the peak if that's 10 kt or more above
+  // it.
+  claim if result is some(mean) {
+    -samples.size
+      < 2 * (mean.knots * samples.size - samples.sum(sample => sample.knots))
+      <= samples.size
+  }
+
+  claim if result is some(mean) {
+    if mean.gust is some(gust) {
+      gust >= mean.knots + 10
+        and samples.any(sample => sample.knots == gust)
+        and samples.all(sample => sample.knots <= gust)
+    } else {
+      samples.all(sample => sample.knots < mean.knots + 10)
+    }
+  }
+
   peak = try samples.map(sample => sample.knots).max()
   mean = (samples.sum(sample => sample.knots) + samples.size / 2) / samples.size
   Wind {
@@ -35,15 +53,48 @@ fn mean_direction(samples: [WindSample]) -> Bearing? {
   if tens <= 0 { 360 + tens * 10 } else { tens * 10 }
 }
 
+pub spec fn is_step(metres: Int) -> Bool {
+  metres == 9999
+    or metres % 1000 == 0
+    or (metres < 5000 and metres % 100 == 0)
+    or (metres < 800 and metres % 50 == 0)
+}
+
 // The median, or the lower of the middle two, rounded down to a step that METAR reports.
 pub fn visibility(samples: [Metres]) -> Metres? {
   claim (result is none) == samples.is_empty()
 
+  // Most of the samples are at least as good as the result, and no higher step has that support.
+  claim if result is some(metres) {
+    is_step(metres) and 2 * samples.count(sample => sample >= metres) > samples.size
+  }
+
+  claim if result is some(metres) {
+    every higher: Metres {
+      if is_step(higher) and higher > metres {
+        2 * samples.count(sample => sample >= higher) <= samples.size
+      }
+    }
+  }
+
   if samples.is_empty() { return none }
-  round_down_to_step(samples.sorted()[(samples.size - 1) / 2])
+  median = samples.sorted()[(samples.size - 1) / 2]
+  prove 2 * samples.count(sample => sample > median) <= samples.size
+  prove every higher: Metres {
+    if higher > median {
+      samples.count(sample => sample >= higher) <= samples.count(sample => sample > median)
+    }
+  }
+
+  round_down_to_step(median)
 }
 
 fn round_down_to_step(metres: Metres) -> Metres {
+  claim is_step(result) and result <= metres
+  claim every higher: Metres {
+    if is_step(higher) and higher > result { higher > metres }
+  }
+
   step = match metres {
     0..=799 => 50
     800..=4999 => 100
@@ -54,9 +105,17 @@ fn round_down_to_step(metres: Metres) -> Metres {
   metres - metres % step
 }
 
+// A sky with no ceiling is better than any that has one.
+pub spec fn headroom(sample: Sky) -> Int { sample.ceiling() else Int.max_value() }
+
 // The sample with the median ceiling, or the lower of the middle two.
 pub fn sky(samples: [Sky]) -> Sky? {
   claim (result is none) == samples.is_empty()
+  claim if result is some(chosen) {
+    samples.has(chosen)
+      and 2 * samples.count(sample => headroom(sample) >= headroom(chosen)) > samples.size
+      and 2 * samples.count(sample => headroom(sample) > headroom(chosen)) <= samples.size
+  }
 
   if samples.is_empty() { return none }
   lowest_first = samples.sorted_by(sample => sample.ceiling() else Int.max_value())
