@@ -61,7 +61,18 @@ pub fn Config.addresses(self, element: Element) -> [Setting] {
   }
 }
 
+pub spec fn Config.sets_up<T>(self, sensors: Bank<T>, instrument: Instrument) -> Bool {
+  sensors.histories.size == instrument.sensors.size
+    and sensors.histories.all(history => history.is_empty())
+    and sensors.stale_after == @stale_after.duration()
+    and sensors.window == instrument.window.duration()
+}
+
 pub fn Config.new_sensors(self) -> Sensors {
+  claim @sets_up(result.wind, @wind)
+    and @sets_up(result.visibility, @visibility)
+    and @sets_up(result.cloud, @cloud)
+
   Sensors { wind: @new_bank(@wind), visibility: @new_bank(@visibility), cloud: @new_bank(@cloud) }
 }
 
@@ -69,7 +80,30 @@ fn Config.new_bank<T>(self, instrument: Instrument) -> Bank<T> {
   Bank<T>.new(instrument.sensors.size, @stale_after.duration(), instrument.window.duration())
 }
 
+pub spec fn Thresholds.has(self, limit: Limit) -> Bool {
+  match limit.measure {
+    :wind_knots => @wind_knots.any(value => value == limit.value)
+    :gust_knots => @gust_knots.any(value => value == limit.value)
+    :visibility_metres => @visibility_metres.any(value => value == limit.value)
+    :ceiling_feet => @ceiling_feet.any(value => value == limit.value)
+  }
+}
+
 pub fn Config.new_desk(self) -> Desk {
+  // It watches every limit that the office set, each for its own measure, and no other.
+  claim every watch in result.lookout.watches {
+    @limits.has(watch.limit) and watch.better_since is none
+  }
+
+  claim every limit: Limit {
+    if @limits.has(limit) { result.lookout.watches.any(watch => watch.limit == limit) }
+  }
+
+  claim result.routine.period == @routine_every.duration()
+    and result.routine.offset == @routine_offset.duration()
+  claim result.lookout.improvement_time == @improvement_time.duration()
+  claim result.station == @station and result.amend_time == @amend_time.duration()
+
   thresholds = @limits.wind_knots.map(value => Limit { measure: :wind_knots, value })
     + @limits.gust_knots.map(value => Limit { measure: :gust_knots, value })
     + @limits.visibility_metres.map(value => Limit { measure: :visibility_metres, value })

@@ -3,12 +3,16 @@ import server/scenarios {
   FakeResponse, HostProcess, PeerRequest, Peers, becomes_true, consistently, peer_address,
   read_file, run_command, set_disk_fault, set_peer, start_command, wait, write_file,
 }
+import ./limits { Measure }
 
 with scenarios, Peers = World {}
 
 // The receiver, and the sensors at two sites. The backup site always sees 7 km.
 shared type World {
+  knots: Int = 12,
+  gust: Int? = none,  // It lasts for one reading.
   metres: Int = 20_000,
+  feet: Int = 2500,
   frozen_at: Moment? = none,
   keys: Set<Text> = Set(),
   received: Map<(Int, Int), Text> = Map(),
@@ -28,13 +32,22 @@ fn World.receive(edit self, request: PeerRequest) -> FakeResponse {
   FakeResponse { status: 201 }
 }
 
+fn World.set(edit self, measure: Measure, value: Int) {
+  match measure {
+    :wind_knots => @knots = value
+    :gust_knots => @gust = value
+    :visibility_metres => @metres = value
+    :ceiling_feet => @feet = value
+  }
+}
+
 World is Peers {
   fn respond(edit self, request: PeerRequest) -> FakeResponse {
     is_backup = request.peer == "backup"
     fields: Text = match request.route {
-      ["GET", "wind"] => `"degrees": 268, "knots": 12`
+      ["GET", "wind"] => "\"degrees\": 268, \"knots\": {@gust.take() else @knots}"
       ["GET", "visibility"] => "\"metres\": {if is_backup { 7000 } else { @metres }}"
-      ["GET", "cloud"] => `"layers": [{"oktas": 6, "feet": 2500}]`
+      ["GET", "cloud"] => "\"layers\": [\{\"oktas\": 6, \"feet\": {@feet}\}]"
       ["POST", "bulletins"] => return @receive(request)
       else => return FakeResponse { status: 404 }
     }
@@ -110,6 +123,54 @@ test "bulletins follow the schedule and the fog, with no observer" {
 
     program.signal(:term)
     expect program.wait_for_exit(1s) == 0
+  })
+}
+
+test "each kind of limit in the config gets a special when it's crossed, and when it has cleared" {
+  (measure, near, past, worse, better) = each(
+    (Measure.wind_knots, 24, 25, "27025KT 9999 BKN025", "0902Z AUTO 27024KT 9999 BKN025"),
+    (Measure.gust_knots, 34, 35, "27024G35KT 9999 BKN025", "0902Z AUTO 27012KT 9999 BKN025"),
+    (
+      Measure.visibility_metres,
+      1500,
+      1499,
+      "27012KT 1400 BKN025",
+      "0901Z AUTO 27012KT 1500 BKN025",
+    ),
+    (Measure.ceiling_feet, 500, 499, "27012KT 9999 BKN004", "0901Z AUTO 27012KT 9999 BKN005"),
+  )
+
+  with_office(() => {
+    // The wind's window holds two readings.
+    write_file("office.json", office_config().replace(`/wind"]`, `/wind"], "window": "15s"`))
+    program = start_keeper()
+    expect says(program, 2s, "draft 1")
+    Peers.set(measure, near)
+    expect not says(program, 35s, "draft 2")
+
+    Peers.set(measure, past)
+    expect says(program, 12s, "draft 2")
+    if measure is not :gust_knots { Peers.set(measure, near) }
+    expect not says(program, 65s, "draft 3")
+    expect says(program, 50s, "delivered bulletin 3")
+    expect Peers.received.get((2, 0)) == "SPECI EGXX 010900Z AUTO {worse}="
+    expect Peers.received.get((3, 0)) == "SPECI EGXX 01{better}="
+  })
+}
+
+// The time at which each draft was shown to the observer.
+fn draft_times(program: HostProcess) -> List<Text> {
+  program.stdout().lines().filter(line => line.contains("Z draft ")).map(line => "{line[11..19]}")
+}
+
+test "routine bulletins are drafted at the minutes that the offset gives, and at no others" {
+  with_office(() => {
+    write_file("office.json", office_config().replace(`"5m"`, `"5m", "routine_offset": "2m"`))
+    program = start_keeper()
+    wait(8m)
+    expect draft_times(program) == ["09:00:00", "09:02:00", "09:07:00"]
+    expect Peers.received.values()
+      == ["0900", "0902", "0907"].map(time => "METAR EGXX 01{time}Z AUTO 27012KT 9999 BKN025=")
   })
 }
 
