@@ -12,6 +12,10 @@
   and the next bulletin marks it missing. A value that comes back past a limit is a worsening.
 - **Does "on time" mean drafted or sent at the scheduled minute?** Taken as drafted. It goes out when
   the time to amend it is over.
+- **Must drafting go on while the disk hangs?** It does when a save fails. But the keeper waits for a
+  save that's slow or never answers, and warns nobody, which falls short of rules 1 and 2: drafts come
+  late, the time to amend one may be over before it's shown, and weather that comes and goes meanwhile
+  is missed. Nothing could be delivered then anyway. Mending it means saving outside the keeper's loop.
 
 ## Rules that must always hold
 1. A routine bulletin is drafted at each scheduled time, and no draft waits for the observer beyond

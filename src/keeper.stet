@@ -78,6 +78,11 @@ fn Keeper.next_parcel(self) -> Bulletin? {
   // Only what's on disk is sent, so a crash can't give its number to another text.
   claim if result is some(parcel) { @saved is some(on_disk) and on_disk.outbox.first() == parcel }
 
+  // Nothing that's saved waits while the courier is free, and nothing is handed to it twice at
+  // once.
+  claim if @saved == @book and not @is_delivering { result == @book.outbox.first() }
+  claim if @is_delivering { result is none }
+
   if @is_delivering or @saved != @book { none } else { @book.outbox.first() }
 }
 
@@ -116,6 +121,11 @@ fn Keeper.advance(edit self) {
 
 // A save that fails is tried again at each tick.
 fn Keeper.save(edit self, disk: Storage) {
+  // A ledger only counts as saved once the disk has taken that very one.
+  claim @book == old @book
+  claim @saved == old @saved
+    or (@saved == @book and any Storage.save(_, written) returned _ { written == @book })
+
   if @saved == @book { return }
   disk.save(@book) catch e {
     if not @is_save_failing or not @news.is_empty() {

@@ -61,6 +61,14 @@ test "each bulletin's corrections count from one" {
   expect book.baseline() == weather_of("0300")
 }
 
+test "everything in a ledger survives being saved" {
+  var book = with_two_drafts()
+  book.settle(book.release(1)[0])
+  _ = book.correct(1, changes("VRB15G28KT NCD"))
+  _ = book.amend(2, changes("27015KT //// FEW003 BKN005"))
+  expect json.decode_saved<Ledger>(json.encode(book)) == book
+}
+
 test "only drafts are amended, and only issued bulletins are corrected" {
   var book = with_two_drafts()
   _ = book.release(1)

@@ -254,6 +254,17 @@ test "bulletins are issued while the receiver fails, and arrive in order once it
   })
 }
 
+test "the pauses between tries double up to 30 s, and the tries go on" {
+  with_office(() => {
+    set_peer("receiver", :status(503))
+    since = scenarios.checkpoint()
+    _program = start_keeper()
+    wait(150s)
+    tries = since.outgoing_calls("POST")
+    expect tries.map(call => (call.at - tries[0].at) / 1000) == [0, 1, 3, 7, 15, 31, 61, 91, 121]
+  })
+}
+
 test "a rejected bulletin is reported, and doesn't hold up the next" {
   with_office(() => {
     set_peer("receiver", :status(422))
@@ -275,6 +286,24 @@ test "while the disk is full the observer is warned, and delivery waits" {
     expect consistently(10s, () => Peers.received.is_empty())
     set_disk_fault(:ok)
     expect says(program, 3s, "delivered bulletin 1")
+  })
+}
+
+test "nothing is sent while the disk hangs, and the keeper catches up afterward" {
+  with_office(() => {
+    program = start_keeper()
+    expect says(program, 2s, "draft 1")
+    set_disk_fault(:stalled("data"))
+    wait(25s)
+    Peers.metres = 400
+    expect consistently(1m, () => Peers.received.is_empty())
+
+    set_disk_fault(:ok)
+    expect says(program, 35s, "delivered bulletin 2")
+    expect Peers.received.values() == [
+      "METAR EGXX 010900Z AUTO 27012KT 9999 BKN025=",
+      "SPECI EGXX 010901Z AUTO 27012KT 0400 BKN025=",
+    ]
   })
 }
 
@@ -318,6 +347,45 @@ test "a bulletin doesn't wait for an observer who's still typing" {
     expect says(program, 22s, "delivered bulletin 1")
     expect answers(program, "00", "has been issued, so use correct")
     expect Peers.received.values() == ["METAR EGXX 010900Z AUTO 27012KT 9999 BKN025="]
+  })
+}
+
+test "an amendment at the last moment, as fog arrives, is either sent or refused" {
+  with_office(() => {
+    program = simulate(only: [], () => {
+      started = start_keeper()
+      wait(15s)
+      Peers.metres = 400
+      wait(each(4s, 5s, 7s))
+      started.type_text("amend 1 8000\n")
+      started
+    })
+
+    expect says(program, 35s, "delivered bulletin 2")
+    is_refused = program.stdout().contains("has been issued, so use correct")
+    expect Peers.received.values() == [
+      "METAR EGXX 010900Z {if is_refused { "AUTO 27012KT 9999" } else { "27012KT 8000" }} BKN025=",
+      "SPECI EGXX 010900Z AUTO 27012KT 0400 BKN025=",
+    ]
+  })
+}
+
+test "corrections that are waiting survive a power cut, and the next takes the next number" {
+  with_office(() => {
+    set_peer("receiver", :down)
+    first = start_keeper()
+    expect says(first, 22s, "issued 1")
+    expect answers(first, "correct 1 8000", "RMK COR1=")
+    scenarios.power_loss()
+
+    set_peer("receiver", :ok)
+    second = start_keeper()
+    expect answers(second, "correct 1 SCT020", "delivered correction 2 to bulletin 1")
+    expect Peers.received.values() == [
+      "METAR EGXX 010900Z AUTO 27012KT 9999 BKN025=",
+      "METAR COR EGXX 010900Z 27012KT 8000 BKN025 RMK COR1=",
+      "METAR COR EGXX 010900Z 27012KT 8000 SCT020 RMK COR2=",
+    ]
   })
 }
 
