@@ -34,3 +34,23 @@ test "nonsense from a sensor is no reading" {
     each(`"error": "dirty window"`, `"layers": null`, `"layers": [{"oktas": 9, "feet": 0}]`),
   ) fails _
 }
+
+test "each number of oktas has its cover" {
+  (oktas, group) = each(
+    (1, "FEW"),
+    (2, "FEW"),
+    (3, "SCT"),
+    (4, "SCT"),
+    (5, "BKN"),
+    (6, "BKN"),
+    (7, "BKN"),
+    (8, "OVC"),
+  )
+  sample = sample_of(:cloud, "\"layers\": [\{\"oktas\": {oktas}, \"feet\": 499\}]")
+  expect sample is :cloud(sky) and sky == weather_of("{group}004").sky
+}
+
+test "a wind that's half a knot short of a limit is rounded up to it" {
+  expect sample_of(:wind, `"degrees": 90, "knots": 24.5`)
+    == :wind(WindSample { degrees: 90, knots: 25 })
+}

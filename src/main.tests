@@ -194,6 +194,19 @@ test "when a site fails, its backup is used, and what has none is missing" {
   })
 }
 
+test "a sensor that talks nonsense gives way to its backup, whose good news has to last" {
+  with_office(() => {
+    Peers.metres = 400
+    program = start_keeper()
+    expect says(program, 2s, "draft 1")
+    Peers.metres = -1
+    expect says(program, 12s, "visibility sensor 1 is failing: its reply is invalid")
+    expect says(program, 20s, "visibility comes from sensor 2")
+    expect not says(program, 58s, "draft 2")
+    expect says(program, 25s, "issued 2: SPECI EGXX 010901Z AUTO 27012KT 7000 BKN025=")
+  })
+}
+
 test "after a restart, a draft goes out and changes are judged against it" {
   with_office(() => {
     Peers.metres = 400
