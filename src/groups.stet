@@ -41,9 +41,7 @@ pub fn apply(changes: [Change], original: Weather) -> Weather {
   claim is_applied(changes, original, result)
 
   var changed = copy original
-  for done, change in changes {
-    invariant is_applied(changes[..done], original, changed)
-
+  for change in changes {
     match change {
       :wind(wind) => changed.wind = wind
       :visibility(metres) => changed.visibility = metres

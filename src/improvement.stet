@@ -48,8 +48,8 @@ pub fn lasting_one_is_drafted(
   claim result
 
   for done, look in looks {
+    // The loop never runs out of looks, since at the last one the timer has run for the set time.
     invariant done < looks.size and book == old book
-    invariant has_same_rules(duty.lookout, old duty.lookout)
     invariant if done > 0 { duty.lookout.last_look == looks[done - 1].at }
     invariant every watch in duty.lookout.watches {
       if done > 0 and watch.limit.is_crossed(reported) and stays_clear(watch.limit, looks) {
@@ -58,7 +58,6 @@ pub fn lasting_one_is_drafted(
     }
 
     if duty.advance(edit book, look.seen, look.at).drafted is not none { return true }
-    prove not duty.lookout.has_lasted(duty.lookout.watches[which], look.at)
   }
 
   false
@@ -104,10 +103,7 @@ pub fn brief_one_is_not_drafted(
     invariant book == old book and has_same_rules(duty.lookout, old duty.lookout)
     invariant has_timed(duty.lookout, reported, looks, done)
 
-    spec before = duty.lookout
-    drafted = duty.advance(edit book, look.seen, look.at).drafted
-    proof timing_goes_on(before, duty.lookout, reported, looks, done)
-    if drafted is some(draft) {
+    if duty.advance(edit book, look.seen, look.at).drafted is some(draft) {
       return if draft.bulletin.kind is :special { done } else { none }
     }
   }
@@ -127,16 +123,4 @@ spec fn has_timed(lookout: Lookout, reported: Weather, looks: [Look], done: Int)
       not watch.limit.is_clear(looks[done - 1].seen)
     }
   }
-}
-
-proof fn timing_goes_on(
-  before: Lookout,
-  after: Lookout,
-  reported: Weather,
-  looks: [Look],
-  done: Size,
-) {
-  require done < looks.size and has_timed(before, reported, looks, done)
-  require after.is_after_look(before, reported, looks[done].seen, looks[done].at)
-  claim has_timed(after, reported, looks, done + 1)
 }

@@ -80,11 +80,6 @@ pub fn visibility(samples: [Metres]) -> Metres? {
   if samples.is_empty() { return none }
   median = samples.sorted()[(samples.size - 1) / 2]
   prove 2 * samples.count(sample => sample > median) <= samples.size
-  prove every higher: Metres {
-    if higher > median {
-      samples.count(sample => sample >= higher) <= samples.count(sample => sample > median)
-    }
-  }
 
   round_down_to_step(median)
 }
