@@ -51,6 +51,12 @@ pub fn Desk.advance(edit self, edit book: Ledger, current: Weather, now: Moment)
 
   claim if result.issued.is_empty() and result.drafted is none { book == old book }
 
+  // The observer's time for a draft is only cut short if a later one has to go out.
+  claim if result.issued.size > 0 {
+    newest = (old book.drafts)[result.issued.size - 1]
+    now >= newest.due or now < newest.bulletin.observed_at
+  }
+
   // No limit is ever left crossed unless the newest draft, or else the last bulletin, shows it.
   claim every watch in old @lookout.watches {
     if watch.limit.is_crossed(current) {
