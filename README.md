@@ -52,24 +52,43 @@ The receiver gets a POST. It may get one twice, with the same `Idempotency-Key` 
      "text": "METAR COR EGXX 010900Z 27012KT 8000 BKN025 RMK COR2="}
 
 ## What's proved, and what's tested
-Proved, of the functions that decide:
-- A routine bulletin is drafted whenever a scheduled time has come since the last one. No draft stays
-  once the keeper has seen its time pass, and amending doesn't extend that time.
-- After each look at the weather, every limit that's crossed is also crossed in what the sensors
-  showed for the newest draft, or with no draft, in the last bulletin issued. Just where a wind or
-  visibility limit counts as crossed is only tested.
-- A special needs a newly crossed limit, or an improvement whose timer has run for the set time. A
-  relapse or a missing value stops that timer. That a lasting improvement does get its special is
-  only tested.
-- A measured value is missing exactly when none of its sensors is fresh, and the samples that are
-  summarized are those of the first fresh one.
-- Drafts get rising numbers, and a correction gets the number after its bulletin's last one.
-- Issuing and correcting only add to the outbox. The bulletin that's picked for delivery is the first
-  in the outbox as last saved, and it counts as answered only after a 2xx, a 400 or a 422.
+Proved, of the functions that decide, for any weather and time that they're given:
+- **The config.** The limits that are watched are exactly the config's, and its schedule, windows and
+  times to amend, improve and go stale are the ones used.
+- **The schedule.** A routine bulletin is drafted at the first start, and whenever a scheduled time has
+  come since the last one. There's no other, unless the clock is set back by more than a period.
+- **Drafts.** A draft has the weather of its drafting. None stays once the keeper has seen its time
+  pass, and none goes out by itself sooner, unless a later one is due or the clock is set back.
+- **Limits.** Wind and gusts cross a limit by reaching it, and visibility and ceiling by falling below
+  it. 9999 is below no limit, and a missing value is neither past a limit nor clear of it.
+- **Specials.** Unless a routine bulletin is drafted, a look at the weather drafts a special exactly
+  when a limit is newly crossed or an improvement has lasted. Both are judged against the last
+  bulletin issued or, while drafts wait, against what the sensors showed for the newest.
+- **Improvements.** One is timed from the first look that's clear of the limit. A relapse, a missing
+  value, a step back of the clock or a gap of over 30 s starts that again. It has lasted once the set
+  time has passed for every limit that its measure has cleared. That's proved of each look, and
+  src/improvement.stet proves it of a whole run of looks from an issued bulletin to the next draft.
+- **Sensors.** A reading is kept exactly when it's fresh, with the window before it, and for its own
+  sensor alone. A measured value is missing exactly when none of its sensors is fresh. Otherwise it's
+  the first fresh one's mean wind speed and gust, median visibility or median ceiling.
+- **The observer.** Any draft can be amended or sent, and any bulletin that's still kept can be
+  corrected to say something else. Amending and correcting change the given groups of that bulletin
+  and no others, and amending doesn't extend its time. Sending issues the drafts up to that one, as
+  they stand. A refusal changes nothing.
+- **Numbers.** Drafts get rising numbers, and a correction gets the number after its bulletin's last.
+- **Delivery.** Whatever is issued or corrected joins the end of the outbox. The bulletin that's picked
+  for delivery is the first in the outbox as last saved, and it counts as answered only after a 2xx, a
+  400 or a 422.
 
-Only tested: the summaries, the bulletin's text, reading the config, sensors and commands, and the
-loop that joins it all up. The whole program is run in simulation with failing sensors, a failing
-receiver, kills, power cuts and a bad disk, and the built one with a week's backlog and a console that
-nobody reads. The config's ranges and the saved bulletins' numbering are checked at each start.
+The proofs stop at those functions. These are only tested:
+- the loop that gives them the time, the readings and the commands, looks about once a second, and
+  hands bulletins over to be delivered and retried
+- reading the config, the sensors' replies and the commands
+- the wind's direction, the bulletin's text, and what the saved file holds
+
+The whole program is run in simulation across each kind of limit, and with failing sensors, a failing
+receiver, kills, power cuts and a bad disk. The built one is run with a week's backlog and a console
+that nobody reads. The config's ranges and the saved bulletins' numbering are checked at each start.
+That an answer is for the first bulletin in the outbox is checked each time.
 
 [NOTES.md](NOTES.md) has the open questions and the finer rules.
