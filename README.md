@@ -55,7 +55,7 @@ The receiver gets a POST. It may get one twice, with the same `Idempotency-Key` 
 Proved, of the functions that decide, for any weather and time that they're given:
 - **The config.** The limits that are watched are exactly the config's, and its schedule, windows and
   times to amend, improve and go stale are the ones used.
-- **The schedule.** A routine bulletin is drafted at the first start, and whenever a scheduled time has
+- **The schedule.** A routine bulletin is drafted if there has been none, or if a scheduled time has
   come since the last one. There's no other, unless the clock is set back by more than a period.
 - **Drafts.** A draft has the weather of its drafting. None stays once the keeper has seen its time
   pass, and none goes out by itself sooner, unless a later one is due or the clock is set back.
@@ -68,9 +68,9 @@ Proved, of the functions that decide, for any weather and time that they're give
   value, a step back of the clock or a gap of over 30 s starts that again. It has lasted once the set
   time has passed for every limit that its measure has cleared. That's proved of each look, and
   src/improvement.stet proves it of a whole run of looks from an issued bulletin to the next draft.
-- **Sensors.** A reading is kept exactly when it's fresh, with the window before it, and for its own
-  sensor alone. A measured value is missing exactly when none of its sensors is fresh. Otherwise it's
-  the first fresh one's mean wind speed and gust, median visibility or median ceiling.
+- **Sensors.** A reading is accepted exactly when it's fresh, and joins its own sensor's window and no
+  other. A measured value is missing exactly when none of its sensors is fresh. Otherwise it's the
+  first fresh one's mean wind speed and gust, rounded median visibility or median ceiling.
 - **The observer.** Any draft can be amended or sent, and any bulletin that's still kept can be
   corrected to say something else. Amending and correcting change the given groups of that bulletin
   and no others, and amending doesn't extend its time. Sending issues the drafts up to that one, as
