@@ -412,10 +412,12 @@ test "whatever fails, each bulletin that the observer saw issued arrives" {
 
     first.signal(:kill)
     second = start_keeper()
-    second.type_text("send 1\ncorrect 1 7000\n")
+
+    // No sensor gives 6000, so this correction always changes something.
+    second.type_text("send 1\ncorrect 1 6000\n")
     expect becomes_true(
       1m,
-      () => Peers.received.values().any(text => text.contains("7000 ") and text.contains("COR")),
+      () => Peers.received.values().any(text => text.contains("6000 ") and text.contains("COR")),
     )
 
     for line in first.stdout().lines() {
