@@ -302,20 +302,21 @@ test "while the disk is full the observer is warned, and delivery waits" {
   })
 }
 
-test "nothing is sent while the disk hangs, and the keeper catches up afterward" {
+test "while the disk hangs the observer is warned, fog is drafted, and delivery waits" {
   with_office(() => {
     program = start_keeper()
     expect says(program, 2s, "draft 1")
     set_disk_fault(:stalled("data"))
-    wait(25s)
+    expect says(program, 25s, "NOT SAVED")
     Peers.metres = 400
+    expect says(program, 12s, "draft 2")
     expect consistently(1m, () => Peers.received.is_empty())
 
     set_disk_fault(:ok)
     expect says(program, 35s, "delivered bulletin 2")
     expect Peers.received.values() == [
       "METAR EGXX 010900Z AUTO 27012KT 9999 BKN025=",
-      "SPECI EGXX 010901Z AUTO 27012KT 0400 BKN025=",
+      "SPECI EGXX 010900Z AUTO 27012KT 0400 BKN025=",
     ]
   })
 }
