@@ -63,6 +63,10 @@ fn keep_delivering(receiver: Url) {
 }
 
 fn Keeper.keep(edit self, disk: Storage) {
+  // Whatever could keep the loop waiting is done by another task.
+  claim never uses files
+  claim never uses network
+
   var next: tasks.Next<Event> = :not_yet
   while not tasks.is_canceled() {
     if next is :ok(event) { @handle(event) }

@@ -321,6 +321,35 @@ test "while the disk hangs the observer is warned, fog is drafted, and delivery 
   })
 }
 
+test "whatever the disk does, the observer sees each draft in time, and it arrives in the end" {
+  fault: scenarios.DiskFault = each(:full, :error, :stalled("data"))
+  with_office(() => {
+    program = start_keeper()
+    expect says(program, 2s, "draft 1")
+
+    // The disk goes wrong before or after the first bulletin is issued, and then a fog passes.
+    before = each(1s, 25s)
+    wait(before)
+    set_disk_fault(fault)
+    wait(35s - before)
+    Peers.metres = 400
+    expect says(program, 10s, "draft 2")
+    expect answers(program, "amend 2 0300", "draft 2")
+    Peers.metres = 5000
+    expect says(program, 75s, "draft 3")
+    expect program.stdout().contains("NOT SAVED")
+
+    set_disk_fault(:ok)
+    expect says(program, 5s, "saved again")
+    expect says(program, 22s, "delivered bulletin 3")
+    expect Peers.received.values() == [
+      "METAR EGXX 010900Z AUTO 27012KT 9999 BKN025=",
+      "SPECI EGXX 010900Z 27012KT 0300 BKN025=",
+      "SPECI EGXX 010901Z AUTO 27012KT 5000 BKN025=",
+    ]
+  })
+}
+
 test "bulletins go out with no console at all" {
   with_office(() => {
     program = start_keeper()
