@@ -12,10 +12,6 @@
   and the next bulletin marks it missing. A value that comes back past a limit is a worsening.
 - **Does "on time" mean drafted or sent at the scheduled minute?** Taken as drafted. It goes out when
   the time to amend it is over.
-- **Must drafting go on while the disk hangs?** It does when a save fails. But the keeper waits for a
-  save that's slow or never answers, and warns nobody, which falls short of rules 1 and 2: drafts come
-  late, the time to amend one may be over before it's shown, and weather that comes and goes meanwhile
-  is missed. Nothing could be delivered then anyway. Mending it means saving outside the keeper's loop.
 
 ## Rules that must always hold
 1. A routine bulletin is drafted at each scheduled time, and no draft waits for the observer beyond
@@ -55,6 +51,7 @@
   and is refused if it changes nothing.
 - Delivery is retried without end, at pauses that double from 1 s to 30 s. A 400 or 422 is a
   rejection: the observer is told, and the next bulletin goes ahead.
-- While the ledger can't be saved, drafting and issuing go on, but delivery waits and the observer is
-  warned. Stopping the program then loses what wasn't saved, which is the one exception to rule 5.
+- The observer is shown a change once it's saved. If the save fails or takes over 2 s, it's shown with
+  a warning, and drafting and issuing go on. A bulletin isn't delivered until it's saved. A stop tries
+  one more save, for up to 5 s. What's still unsaved is lost, which is the one exception to rule 5.
 - Once 10,000 lines of the console are unread, further ones are dropped.

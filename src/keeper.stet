@@ -1,4 +1,5 @@
-// The loop that owns the ledger. It never waits for a sensor, the receiver or the observer.
+// The loop that owns the ledger. It never waits for a sensor, the receiver, the observer or the
+// disk.
 import queue
 import tasks
 import ./bulletin { Bulletin }
@@ -15,7 +16,10 @@ import ./wording
 
 const tick = 1s
 
-type Event = answered(Bulletin, Answer) | typed(Command)
+// News waits this long for a save, and then it's told with a warning.
+const patience = 2s
+
+type Event = answered(Bulletin, Answer) | typed(Command) | saved(Ledger) | not_saved(reason: Text)
 
 shared port Events = queue.Queue<Event> { handle }
 fn events(take request: queue.Request<Event>) -> queue.Response<Event> { Events.handle(request) }
@@ -26,12 +30,18 @@ fn parcels(take request: queue.Request<Bulletin>) -> queue.Response<Bulletin> {
   Parcels.handle(request)
 }
 
+shared port Copies = queue.Queue<Ledger> { handle }
+fn copies(take request: queue.Request<Ledger>) -> queue.Response<Ledger> { Copies.handle(request) }
+
 type Keeper {
   duty: Desk,
   book: Ledger,
   // This is none at first, since what a killed run wrote may not have reached the disk.
   saved: Ledger? = none,
-  is_save_failing: Bool = false,
+  unsaved_since: MonotonicTime? = none,  // set until the disk has caught up with `book`
+  save_failure: Text? = none,
+  is_warned: Bool = false,
+  is_saving: Bool = false,
   is_delivering: Bool = false,
   news: List<Text> = [],                // what to tell the observer after the next save
   sources: Map<Element, Text> = Map(),  // what the observer was last told of each
@@ -43,16 +53,44 @@ pub fn run(office: Config, disk: Storage, take book: Ledger) {
   with Airfield = office.new_sensors(),
       Lines = console.new_queue(),
       Events = queue.Queue<Event>.new(1),
-      Parcels = queue.Queue<Bulletin>.new(1) {
+      Parcels = queue.Queue<Bulletin>.new(1),
+      Copies = queue.Queue<Ledger>.new(1) {
     pollers = polling.start(office)
     _ = tasks.all(
-      () => keeper.keep(disk),
+      () => keeper.keep(),
+      () => keep_saving(disk),
       () => polling.keep_polling(pollers, office.poll_every.duration()),
       () => keep_delivering(config.url(office.deliver_to)),
       () => observer.keep_listening(command => { _ = queue.put(events, :typed(command)) }),
       () => console.keep_printing(),
     )
   }
+
+  // The stop may have cut a save short. Whatever the observer was told of has either been saved, or
+  // came with a warning, so there's nothing to add if this fails.
+  if keeper.unsaved_since is not none {
+    as_cleanup(() => disk.save(keeper.book)) catch _ {}
+  }
+}
+
+fn keep_saving(disk: Storage) {
+  while queue.pop(copies) is :ok(book) {
+    outcome = save(disk, book)
+    if not queue.put(events, outcome) { return }
+
+    // The keeper asks again at once after a failure.
+    if outcome is :not_saved(_) and tasks.sleep(tick) is not :woke { return }
+  }
+}
+
+fn save(disk: Storage, book: Ledger) -> Event {
+  // A ledger only counts as saved once the disk has taken that very one.
+  claim if result is :saved(on_disk) {
+    any Storage.save(_, written) returned _ { written == on_disk }
+  }
+
+  disk.save(book) catch e { return :not_saved("{e}") }
+  :saved(book)
 }
 
 fn keep_delivering(receiver: Url) {
@@ -62,7 +100,7 @@ fn keep_delivering(receiver: Url) {
   }
 }
 
-fn Keeper.keep(edit self, disk: Storage) {
+fn Keeper.keep(edit self) {
   // Whatever could keep the loop waiting is done by another task.
   claim never uses files
   claim never uses network
@@ -71,8 +109,8 @@ fn Keeper.keep(edit self, disk: Storage) {
   while not tasks.is_canceled() {
     if next is :ok(event) { @handle(event) }
     @advance()
-    as_cleanup(() => @save(disk))
-    for line in replace(edit @news, []) { console.say(line) }
+    @start_save()
+    @tell_news()
     if @next_parcel() is some(parcel) { @is_delivering = queue.try_put(parcels, parcel) }
     next = tasks.limit_waits(tick, () => queue.pop(events))
   }
@@ -87,10 +125,13 @@ fn Keeper.next_parcel(self) -> Bulletin? {
   claim if @saved == @book and not @is_delivering { result == @book.outbox.first() }
   claim if @is_delivering { result is none }
 
-  if @is_delivering or @saved != @book { none } else { @book.outbox.first() }
+  parcel = try @book.outbox.first()
+  if @is_delivering or @saved?.outbox.first() != parcel { none } else { parcel }
 }
 
 fn Keeper.handle(edit self, event: Event) {
+  claim @saved == if event is :saved(on_disk) { on_disk } else { old @saved }
+
   match event {
     :answered(parcel, answer) => {
       @book.settle(parcel)
@@ -98,6 +139,16 @@ fn Keeper.handle(edit self, event: Event) {
       @news.push(wording.answered(parcel, answer))
     }
     :typed(command) => @obey(command) catch refusal { @news.push("refused: {refusal.message}") }
+    :saved(on_disk) => {
+      @saved = on_disk
+      @is_saving = false
+      @save_failure = none
+      if on_disk == @book { @unsaved_since = none }
+    }
+    :not_saved(reason) => {
+      @is_saving = false
+      @save_failure = reason
+    }
   }
 }
 
@@ -123,24 +174,26 @@ fn Keeper.advance(edit self) {
   if progress.drafted is some(draft) { @news.push(wording.draft(draft)) }
 }
 
-// A save that fails is tried again at each tick.
-fn Keeper.save(edit self, disk: Storage) {
-  // A ledger only counts as saved once the disk has taken that very one.
-  claim @book == old @book
-  claim @saved == old @saved
-    or (@saved == @book and any Storage.save(_, written) returned _ { written == @book })
+// One save is under way at a time, and the next takes in all that has changed meanwhile.
+fn Keeper.start_save(edit self) {
+  claim @book == old @book and @saved == old @saved
+  claim if @unsaved_since is none { @saved == @book }
 
-  if @saved == @book { return }
-  disk.save(@book) catch e {
-    if not @is_save_failing or not @news.is_empty() {
-      console.say("NOT SAVED, so delivery is on hold: {e}")
+  if @unsaved_since is none and @saved != @book { @unsaved_since = Clock.monotonic() }
+  if @unsaved_since is not none and not @is_saving { @is_saving = queue.try_put(copies, @book) }
+}
+
+// The observer hears of a change once it's saved, or else after a warning that it isn't.
+fn Keeper.tell_news(edit self) {
+  if @unsaved_since is some(since) {
+    if @save_failure is none and Clock.monotonic() - since < patience { return }
+    if not @is_warned or not @news.is_empty() {
+      console.say("NOT SAVED, so delivery is on hold: {@save_failure else "the disk is slow"}")
     }
-
-    @is_save_failing = true
-    return
+  } else if @is_warned {
+    console.say("saved again, so delivery goes on")
   }
 
-  if @is_save_failing { console.say("saved again, so delivery goes on") }
-  @is_save_failing = false
-  @saved = @book
+  @is_warned = @unsaved_since is not none
+  for line in replace(edit @news, []) { console.say(line) }
 }

@@ -350,6 +350,26 @@ test "whatever the disk does, the observer sees each draft in time, and it arriv
   })
 }
 
+test "a stop waits a few seconds for a disk that hangs, and saves everything if it comes back" {
+  is_back = each(true, false)
+  with_office(() => {
+    first = start_keeper()
+    expect says(first, 2s, "draft 1")
+    set_disk_fault(:stalled("data"))
+    expect says(first, 25s, "issued 1")
+    expect answers(first, "correct 1 8000", "NOT SAVED")
+    first.signal(:term)
+    wait(2s)
+    if is_back { set_disk_fault(:ok) }
+    expect first.wait_for_exit(4s) == 0
+
+    set_disk_fault(:ok)
+    _second = start_keeper()
+    wait(2s)
+    expect Peers.received.has((1, 0)) and Peers.received.has((1, 1)) == is_back
+  })
+}
+
 test "bulletins go out with no console at all" {
   with_office(() => {
     program = start_keeper()

@@ -1,4 +1,5 @@
 // Keeps the ledger on disk.
+import cores
 import io
 import json
 import ./ledger { Ledger }
@@ -19,5 +20,6 @@ pub fn Storage.load(self) -> Ledger {
 pub fn Storage.save(self, book: Ledger) {
   claim if succeeds { io.save returned _ }
 
-  io.save(@file, json.encode(book))
+  // Otherwise a disk that hangs would stop every task.
+  cores.without_blocking(() => io.save(@file, json.encode(book)))
 }
