@@ -78,6 +78,15 @@ test "changes are judged against the bulletin as the observer amended it" {
   expect office.drafted == ["5 SPECI 1000", "7 SPECI 1000"]
 }
 
+test "a sensor that lags behind the observer doesn't announce that the fog has thinned" {
+  var office = Office("9999")
+  office.see("9999", 25m + 10s)
+  _ = office.book.amend(2, changes("0200"))
+  office.see("1400", 1m)
+  office.see("0200", 5m)
+  expect office.drafted == ["30 METAR 9999"]
+}
+
 test "after a correction for the worse, the sensors' better value has to last the whole time" {
   var office = Office("9999")
   office.see("9999", 10m)
