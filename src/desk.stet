@@ -9,11 +9,15 @@ pub data Desk { station: Station, routine: Schedule, amend_time: Duration, looko
 
 pub data Progress { issued: List<Bulletin>, drafted: Draft? }
 
-// The weather in the last bulletin issued, or what the sensors showed for a draft that's waiting to
-// follow it. A draft that has just been made doesn't count.
-pub spec fn last_report(book: Ledger, just_drafted: Draft?) -> Weather {
+// The newest draft, apart from one that has just been made.
+pub spec fn last_waiting(book: Ledger, just_drafted: Draft?) -> Draft? {
   waiting = book.drafts.size - if just_drafted is none { 0 } else { 1 }
-  if waiting > 0 { return book.drafts[waiting - 1].measured }
+  if waiting > 0 { book.drafts[waiting - 1] } else { none }
+}
+
+// The weather that the receiver will have been told last, when a new draft reaches it.
+pub spec fn last_report(book: Ledger, just_drafted: Draft?) -> Weather {
+  if last_waiting(book, just_drafted) is some(draft) { return draft.bulletin.weather }
   if book.issued.last() is some(sent) { sent.weather } else { Weather {} }
 }
 
@@ -57,11 +61,11 @@ pub fn Desk.advance(edit self, edit book: Ledger, current: Weather, now: Moment)
     now >= newest.due or now < newest.bulletin.observed_at
   }
 
-  // No limit is ever left crossed unless the newest draft, or else the last bulletin, shows it.
+  // No limit is ever left crossed unless the newest draft, or else the last bulletin, has shown it.
   claim every watch in old @lookout.watches {
     if watch.limit.is_crossed(current) {
       if book.drafts.last() is some(draft) {
-        watch.limit.is_crossed(draft.measured)
+        watch.limit.is_crossed(draft.measured) or watch.limit.is_crossed(draft.bulletin.weather)
       } else {
         book.issued.last() is some(sent) and watch.limit.is_crossed(sent.weather)
       }
@@ -72,11 +76,13 @@ pub fn Desk.advance(edit self, edit book: Ledger, current: Weather, now: Moment)
   claim @lookout.is_after_look(old @lookout, last_report(book, result.drafted), current, now)
 
   // Unless a routine bulletin is drafted, a special is drafted exactly when there's a reason for
-  // it.
+  // it. A worsening that the observer has amended out of a draft is no reason while that one waits.
   claim if result.drafted?.bulletin.kind != :routine {
     (result.drafted is not none) == any watch in @lookout.watches {
       (watch.limit.is_crossed(current)
-          and not watch.limit.is_crossed(last_report(book, result.drafted)))
+          and not watch.limit.is_crossed(last_report(book, result.drafted))
+          and not (last_waiting(book, result.drafted) is some(draft)
+            and watch.limit.is_crossed(draft.measured)))
         or @lookout.has_lasted(watch, now)
     }
   }
