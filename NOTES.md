@@ -36,8 +36,8 @@
 - A reading is ignored if it's out of range (such as over 300 kt), more than 5 s in the future, or
   takes more than 5 s to come. The main sensor is used again as soon as it's fresh.
 - A draft holds the weather and the time of its drafting, and is never withdrawn. While it waits,
-  changes are judged against what the sensors showed for it, so a further worsening gets a draft of
-  its own and the same one doesn't.
+  changes are judged against it, with its amendments, so a further worsening gets a draft of its own.
+  A worsening that the observer has amended out of it isn't drafted again until it has been issued.
 - An improvement past several limits of one measure has to have lasted past all of them. But any
   bulletin reports all of the current weather, including an improvement that's still being timed.
 - A restart, or a jump of the clock that's backward or over 30 s, starts an improvement's time again.

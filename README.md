@@ -63,7 +63,8 @@ Proved, of the functions that decide, for any weather and time that they're give
   it. 9999 is below no limit, and a missing value is neither past a limit nor clear of it.
 - **Specials.** Unless a routine bulletin is drafted, a look at the weather drafts a special exactly
   when a limit is newly crossed or an improvement has lasted. Both are judged against the last
-  bulletin issued or, while drafts wait, against what the sensors showed for the newest.
+  bulletin issued or, while drafts wait, against the newest as it's been amended. A worsening that
+  the observer has amended out of that draft doesn't count until the draft is issued.
 - **Improvements.** One is timed from the first look that's clear of the limit. A relapse, a missing
   value, a step back of the clock or a gap of over 30 s starts that again. It has lasted once the set
   time has passed for every limit that its measure has cleared. That's proved of each look, and

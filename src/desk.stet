@@ -102,7 +102,8 @@ pub fn Desk.advance(edit self, edit book: Ledger, current: Weather, now: Moment)
   issued = book.issue_due(now)
   reported = book.baseline()
   @lookout.look(reported, current, now)
-  kind = @kind_needed(book.last_routine, reported, current, now)
+  put_to_observer = book.drafts.last()?.measured else Weather {}
+  kind = @kind_needed(book.last_routine, reported, put_to_observer, current, now)
     else return Progress { issued, drafted: none }
 
   Progress { issued, drafted: book.draft(@station, kind, current, now, now + @amend_time) }
@@ -113,6 +114,7 @@ fn Desk.kind_needed(
   self,
   last_routine: Moment?,
   reported: Weather,
+  put_to_observer: Weather,
   current: Weather,
   now: Moment,
 ) -> Kind? {
@@ -125,7 +127,7 @@ fn Desk.kind_needed(
   }
 
   if @routine.is_due(last_routine, now) { return :routine }
-  if @lookout.has_worsened(reported, current) or @lookout.has_improved(now) {
+  if @lookout.has_worsened(reported, current, put_to_observer) or @lookout.has_improved(now) {
     :special
   } else {
     none

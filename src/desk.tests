@@ -87,6 +87,14 @@ test "a sensor that lags behind the observer doesn't announce that the fog has t
   expect office.drafted == ["30 METAR 9999"]
 }
 
+test "a worsening past what the observer put in a draft is drafted at once" {
+  var office = Office("9999")
+  office.see("9999", 25m + 10s)
+  _ = office.book.amend(2, changes("1000"))
+  office.see("0400", 5m)
+  expect office.drafted == ["30 METAR 9999", "30 SPECI 0400"]
+}
+
 test "after a correction for the worse, the sensors' better value has to last the whole time" {
   var office = Office("9999")
   office.see("9999", 10m)

@@ -75,11 +75,11 @@ pub fn Ledger.new() -> Ledger { Ledger {} }
 // What a change in the weather is judged against. That's the last bulletin issued, unless a draft
 // is waiting: that one is sure to go out before any new draft could.
 pub fn Ledger.baseline(self) -> Weather {
-  claim if @drafts.last() is some(newest) { result == newest.measured }
+  claim if @drafts.last() is some(newest) { result == newest.bulletin.weather }
   claim if @drafts.is_empty() and @issued.last() is some(sent) { result == sent.weather }
   claim if @drafts.is_empty() and @issued.is_empty() { result == Weather {} }
 
-  if @drafts.last() is some(draft) { return draft.measured }
+  if @drafts.last() is some(draft) { return draft.bulletin.weather }
   @issued.last()?.weather else Weather {}
 }
 

@@ -150,8 +150,19 @@ pub fn Lookout.look(edit self, reported: Weather, current: Weather, now: Moment)
   }
 }
 
-pub fn Lookout.has_worsened(self, reported: Weather, current: Weather) -> Bool {
-  @watches.any(watch => watch.limit.is_crossed(current) and not watch.limit.is_crossed(reported))
+// A limit that's crossed in `put_to_observer` already has a draft waiting, even if the observer has
+// amended it out of `reported`.
+pub fn Lookout.has_worsened(
+  self,
+  reported: Weather,
+  current: Weather,
+  put_to_observer: Weather = Weather {},
+) -> Bool {
+  @watches.any(watch => {
+    watch.limit.is_crossed(current)
+      and not watch.limit.is_crossed(reported)
+      and not watch.limit.is_crossed(put_to_observer)
+  })
 }
 
 // This watch's timer has run for the set time, and so has every other that's running on its
