@@ -194,6 +194,14 @@ test "when a site fails, its backup is used, and what has none is missing" {
   })
 }
 
+test "a backup that hangs at the start doesn't make the working sensors look stale" {
+  with_office(() => {
+    write_file("office.json", office_config().replace(`"25s"`, `"4s", "poll_every": "1s"`))
+    set_peer("backup", :stall)
+    expect says(start_keeper(), 27s, "issued 1: METAR EGXX 010900Z AUTO 27012KT 9999 BKN025=")
+  })
+}
+
 test "a sensor that talks nonsense gives way to its backup, whose good news has to last" {
   with_office(() => {
     Peers.metres = 400
