@@ -202,6 +202,27 @@ test "a backup that hangs at the start doesn't make the working sensors look sta
   })
 }
 
+test "whatever one site does, from whenever, the other's sensors are read on time and reported" {
+  (broken, working, groups) =
+    each(("main", "backup", "/////KT 7000 //////"), ("backup", "main", "27012KT 9999 BKN025"))
+  fault: scenarios.PeerResponse = each(:down, :drop, :stall, :slow(4s), :status(500))
+  is_from_start = each(true, false)
+  with_office(() => {
+    write_file("office.json", office_config().replace(`"25s"`, `"2s", "poll_every": "1s"`))
+    if is_from_start { set_peer(broken, fault) }
+    since = scenarios.checkpoint()
+    program = start_keeper()
+    expect says(program, 6s, "draft 1")
+    if is_from_start { expect program.stdout().contains("AUTO {groups}=") }
+    set_peer(broken, fault)
+    wait(10s)
+
+    polls = since.outgoing_calls("GET /visibility").filter(call => call.peer == working)
+    expect polls.size >= 10
+    for i in 1..polls.size { expect polls[i].at - polls[i - 1].at <= 1100 }
+  })
+}
+
 test "a sensor that talks nonsense gives way to its backup, whose good news has to last" {
   with_office(() => {
     Peers.metres = 400
