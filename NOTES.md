@@ -42,6 +42,7 @@
   bulletin reports all of the current weather, including an improvement that's still being timed.
 - A restart, or a jump of the clock that's backward or over 30 s, starts an improvement's time again.
 - If a routine and a special fall due together, only the routine is drafted.
+- Each start waits for every sensor to answer or fail, which takes up to 5 s.
 - At the first start, or after scheduled times were missed, one routine bulletin is drafted at once.
   A draft that was left from before goes out with its own time.
 - If the clock is set back to more than a period before the last routine bulletin, another is drafted

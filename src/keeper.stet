@@ -9,7 +9,7 @@ import ./courier { Answer }
 import ./desk { Desk }
 import ./ledger { Ledger }
 import ./observer { Command }
-import ./polling { Airfield }
+import ./polling { Airfield, FirstTries }
 import ./sensors { Element }
 import ./storage { Storage }
 import ./wording
@@ -50,14 +50,19 @@ type Keeper {
 // Runs until it's canceled.
 pub fn run(office: Config, disk: Storage, take book: Ledger) {
   var keeper = Keeper { duty: office.new_desk(), book }
+  pollers = polling.new_pollers(office)
   with Airfield = office.new_sensors(),
+      FirstTries = queue.Queue<Element>.new(pollers.size),
       Lines = console.new_queue(),
       Events = queue.Queue<Event>.new(1),
       Parcels = queue.Queue<Bulletin>.new(1),
       Copies = queue.Queue<Ledger>.new(1) {
-    pollers = polling.start(office)
     _ = tasks.all(
-      () => keeper.keep(),
+      () => {
+        // The first bulletin mustn't call a working sensor missing.
+        polling.wait_for_first_tries(pollers)
+        keeper.keep()
+      },
       () => keep_saving(disk),
       () => polling.keep_polling(pollers, office.poll_every.duration()),
       () => keep_delivering(config.url(office.deliver_to)),

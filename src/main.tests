@@ -205,7 +205,7 @@ test "a backup that hangs at the start doesn't make the working sensors look sta
 test "whatever one site does, from whenever, the other's sensors are read on time and reported" {
   (broken, working, groups) =
     each(("main", "backup", "/////KT 7000 //////"), ("backup", "main", "27012KT 9999 BKN025"))
-  fault: scenarios.PeerResponse = each(:down, :drop, :stall, :slow(4s), :status(500))
+  fault: scenarios.PeerResponse = each(:down, :drop, :stall, :slow(6s), :status(500))
   is_from_start = each(true, false)
   with_office(() => {
     write_file("office.json", office_config().replace(`"25s"`, `"2s", "poll_every": "1s"`))

@@ -1,4 +1,5 @@
 // Keeps reading every sensor, each in a task of its own, so one that hangs delays no other.
+import queue
 import tasks
 import ./config { Config }
 import ./console
@@ -7,10 +8,16 @@ import ./sensors { Element, Sensors }
 
 pub shared port Airfield = Sensors { record, in_use, weather }
 
+// Each poller puts its sensor's kind here, once its first try is over.
+pub shared port FirstTries = queue.Queue<Element> { handle }
+
+fn first_tries(take request: queue.Request<Element>) -> queue.Response<Element> {
+  FirstTries.handle(request)
+}
+
 pub type Poller { element: Element, position: Size, address: Url, is_failing: Bool = false }
 
-// Tries every sensor once, so that the first bulletin doesn't call a working one missing.
-pub fn start(office: Config) -> List<Poller> {
+pub fn new_pollers(office: Config) -> List<Poller> {
   var pollers = List<Poller>()
   for element in Element.all {
     for position, address in office.addresses(element) {
@@ -18,7 +25,6 @@ pub fn start(office: Config) -> List<Poller> {
     }
   }
 
-  tasks.each(edit pollers, (_, poller) => poller.poll())
   pollers
 }
 
@@ -26,8 +32,17 @@ pub fn start(office: Config) -> List<Poller> {
 pub fn keep_polling(pollers: [Poller], interval: Duration) {
   tasks.each_index(pollers.size, index => {
     var poller = copy pollers[index]
+    poller.poll()
+    _ = queue.put(first_tries, poller.element)
     while tasks.sleep(interval) is :woke { poller.poll() }
   })
+}
+
+// Returns once every sensor has answered or failed, or if it's canceled.
+pub fn wait_for_first_tries(pollers: [Poller]) {
+  for _ in pollers {
+    if queue.pop(first_tries) is not :ok(_) { return }
+  }
 }
 
 fn Poller.poll(edit self) {
