@@ -106,6 +106,15 @@ test "a mistake in the config is named" {
   })
 }
 
+test "an offset that's less than a microsecond short of the period is refused" {
+  with_office(() => {
+    times = `"5.2734375s", "routine_offset": "5.2734374s"`
+    write_file("office.json", office_config().replace(`"5m"`, times).replace(`"20s"`, `"1s"`))
+    outcome = run_command("office.json data")
+    expect outcome.exit_code == 2 and outcome.stderr.contains("routine_offset must")
+  })
+}
+
 test "bulletins follow the schedule and the fog, with no observer" {
   with_office(() => {
     program = start_keeper()
