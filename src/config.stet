@@ -90,6 +90,9 @@ pub spec fn Thresholds.has(self, limit: Limit) -> Bool {
 }
 
 pub fn Config.new_desk(self) -> Desk {
+  // Any config that passes its checks makes a desk.
+  claim never panics
+
   // It watches every limit that the office set, each for its own measure, and no other.
   claim every watch in result.lookout.watches {
     @limits.has(watch.limit) and watch.better_since is none
