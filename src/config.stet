@@ -25,7 +25,8 @@ pub data Config {
   stale_after: Span = NanoDuration.of(1m),
 }
   where NanoDuration.of(24h).ns % routine_every.ns == 0, "routine_every must divide a day",
-    0 <= routine_offset.ns < routine_every.ns, "routine_offset must be from 0s up to routine_every",
+    0s <= routine_offset.duration() < routine_every.duration(),
+    "routine_offset must be from 0s up to routine_every",
     amend_time.ns < routine_every.ns, "amend_time must be less than routine_every",
     poll_every.ns < stale_after.ns, "poll_every must be less than stale_after",
     is_url(deliver_to), "deliver_to must be an http or https URL"
