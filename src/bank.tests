@@ -35,6 +35,14 @@ test "a reading that's repeated counts once, and goes stale" {
   expect sensors.in_use(start + 61s) is none
 }
 
+test "a reading that comes out of turn doesn't push out newer ones" {
+  var sensors = two_sensors()
+  for step in 0..5 { sensors.hear(0, 10s * step, step) }
+  expect sensors.record(0, Reading { at: start + 5s, value: 9 }, start + 50s)
+  expect sensors.samples(start + 50s) == [0, 9, 1, 2, 3, 4]
+  expect sensors.in_use(start + 100s) == 0
+}
+
 test "a reading from the future is refused, and doesn't push out good ones" {
   var sensors = two_sensors()
   sensors.hear(0, 0s, 1)
