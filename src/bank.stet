@@ -67,6 +67,13 @@ pub fn Bank.record(edit self, sensor: Size, take reading: Reading<T>, now: Momen
     if (old self).has_fresh_reading(each, now) { @has_fresh_reading(each, now) }
   }
 
+  // A reading is only forgotten once it's a window old, or if the clock now puts it in the future.
+  claim every known in (old @histories)[sensor] {
+    if known.at > old reading.at - @window and now - known.at >= -5s {
+      @histories[sensor].any(kept => kept.at == known.at)
+    }
+  }
+
   if not @is_fresh(reading.at, now) { return false }
 
   // This also drops an earlier copy of the reading, and any from before a clock was set back.
