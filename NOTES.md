@@ -34,7 +34,8 @@
   Cloud is the reading with the median ceiling (5 oktas or more). A tie goes to the worse.
 - A visibility of 9999 means 10 km or more, and is below no limit. So a higher limit acts as 10 km.
 - A reading is ignored if it's out of range (such as over 300 kt), more than 5 s in the future, or
-  takes more than 5 s to come. The main sensor is used again as soon as it's fresh.
+  takes more than 5 s to come. The main sensor is used again as soon as it's fresh. A fresh reading
+  that's older than its sensor's last one counts, and so do the newer ones.
 - A draft holds the weather and the time of its drafting, and is never withdrawn. While it waits,
   changes are judged against it, with its amendments, so a further worsening gets a draft of its own.
   A worsening that the observer has amended out of it isn't drafted again until it has been issued.

@@ -31,8 +31,8 @@ fn Bank.is_fresh(self, at: Moment, now: Moment) -> Bool {
   -allowed_skew <= now - at <= @stale_after
 }
 
-// Whether this is what `before` has to become when it's offered a reading. A fresh one becomes its
-// sensor's latest, after those of the window before it. Nothing else changes.
+// Whether this is what `before` has to become when it's offered a reading. A fresh one takes its
+// place among its sensor's, after those of the window before it. Nothing else changes.
 pub spec fn Bank.is_after_reading(
   self,
   before: Bank<T>,
@@ -47,7 +47,9 @@ pub spec fn Bank.is_after_reading(
       if each == sensor and -5s <= now - reading.at <= before.stale_after {
         identical(
           @histories[each],
-          history.filter(earlier => reading.at - @window < earlier.at < reading.at) + [reading],
+          history.filter(earlier => reading.at - @window < earlier.at < reading.at)
+            + [reading]
+            + history.filter(later => later.at > reading.at and now - later.at >= -5s),
         )
       } else {
         identical(@histories[each], history)
@@ -56,7 +58,12 @@ pub spec fn Bank.is_after_reading(
 }
 
 // Returns false, and keeps nothing, if the reading is already stale or is from the future.
-pub fn Bank.record(edit self, sensor: Size, take reading: Reading<T>, now: Moment) -> Bool {
+pub fn Bank.record<T: Copy>(
+  edit self,
+  sensor: Size,
+  take reading: Reading<T>,
+  now: Moment,
+) -> Bool {
   require sensor < @histories.size
   claim result == (-5s <= now - old reading.at <= @stale_after)
   claim @is_after_reading(old self, sensor, old reading, now)
@@ -76,10 +83,12 @@ pub fn Bank.record(edit self, sensor: Size, take reading: Reading<T>, now: Momen
 
   if not @is_fresh(reading.at, now) { return false }
 
-  // This also drops an earlier copy of the reading, and any from before a clock was set back.
+  // This also drops an earlier copy of the reading, and any that a clock that was set back has left
+  // in the future.
   window_start = reading.at - @window
-  @histories[sensor].retain(earlier => window_start < earlier.at < reading.at)
-  @histories[sensor].push(reading)
+  before = @histories[sensor].filter(earlier => window_start < earlier.at < reading.at)
+  after = @histories[sensor].filter(later => later.at > reading.at and @is_fresh(later.at, now))
+  @histories[sensor] = before + [reading] + after
   true
 }
 

@@ -2,7 +2,7 @@ const start = Moment.from_seconds(1_800_000_000)
 
 fn two_sensors() -> Bank<Int> { Bank<Int>.new(2, stale_after: 1m, window: 2m) }
 
-fn Bank.hear(edit self, sensor: Size, after: Duration, take value: T) {
+fn Bank.hear<T: Copy>(edit self, sensor: Size, after: Duration, take value: T) {
   expect @record(sensor, Reading { at: start + after, value }, start + after)
 }
 
