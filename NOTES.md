@@ -1,6 +1,27 @@
 # Notes
 
 ## Open questions
+- **Should a gust limit count every peak?** Taken as no: only a gust that a bulletin would report,
+  10 kt or more above the mean. So with a limit of 35, a mean of 31 with peaks of 39 crosses nothing,
+  and a wind that rises to that from 26G36 is even drafted as an improvement. The alternative is to
+  judge the peak, and to report it whenever it's past a limit.
+- **Should good news be withdrawn if the weather relapses while it waits?** Taken as no, so a special
+  can say 9999 in a fog that has come back. The fog's own special follows, up to `amend_time` later.
+  The alternative is to withdraw the draft, or to send the fog's special right behind it.
+- **What should a sensor's summary be just after an outage?** Taken as whatever its window holds. Its
+  readings from before the outage can outvote the new ones, so a bulletin may briefly say 9999 in a fog
+  that the backup had reported. After a long outage or a restart, one reading is the whole summary.
+  The alternative is to stay on the backup until the window has filled again.
+- **Does a rejected bulletin count as issued?** Taken as yes. So if the receiver rejects a fog's
+  special, it hears of that fog only in the next bulletin. The alternative is to draft it again.
+- **Which answers from the receiver are final?** Taken as 2xx, 400 and 422. One that keeps answering
+  409 to a repeat, or 413 to a long text, holds up every later bulletin, and no command skips it. A
+  text can be long, since every cloud layer that a sensor gives is reported.
+- **Should bulletins be delivered while they can't be saved?** Taken as no, so that no number is used
+  for two texts. So a disk that's full or hung silences the airfield, with a warning on the console.
+- **Should waits ignore a clock that's set back?** Taken as no. A step back to before a draft was made
+  issues it at once, and a smaller one gives the observer that much longer. The next routine bulletin
+  can come up to a period later than it would have. The alternative is to count elapsed time.
 - **Should the observer's word outlast a sensor that disagrees?** Changes are judged against the last
   bulletin as it was issued, with its amendments and corrections. So if the observer reports 9999
   while the sensor still reads 400 m, a special with the sensor's value is drafted as soon as that

@@ -11,8 +11,8 @@ short time to amend each draft. Then it goes out regardless, and delivery is ret
     tmp/main demo/office.json data
 
 The arguments are the config and a folder for what it keeps between runs, which mustn't hold the
-config. Ctrl-C or SIGTERM stops it with 0. It exits with 2 for a bad config, and 1 if the folder is in
-use or can't be read. With no observer, add `< /dev/null`.
+config. Ctrl-C or SIGTERM stops it with 0, and closing its terminal kills it. It exits with 2 for a bad
+config, and 1 if the folder is in use or can't be read. With no observer, add `< /dev/null`.
 
 It prints each draft with its number, and the observer types:
 
@@ -60,7 +60,8 @@ Proved, of the functions that decide, for any weather and time that they're give
 - **Drafts.** A draft has the weather of its drafting. None stays once the keeper has seen its time
   pass, and none goes out by itself sooner, unless a later one is due or the clock is set back.
 - **Limits.** Wind and gusts cross a limit by reaching it, and visibility and ceiling by falling below
-  it. 9999 is below no limit, and a missing value is neither past a limit nor clear of it.
+  it. A peak only counts as a gust if it's 10 kt or more above the mean. 9999 is below no limit, and a
+  missing value is neither past a limit nor clear of it.
 - **Specials.** Unless a routine bulletin is drafted, a look at the weather drafts a special exactly
   when a limit is newly crossed or an improvement has lasted. Both are judged against the last
   bulletin issued or, while drafts wait, against the newest as it's been amended. A worsening that
@@ -70,8 +71,9 @@ Proved, of the functions that decide, for any weather and time that they're give
   time has passed for every limit that its measure has cleared. That's proved of each look, and
   src/improvement.stet proves it of a whole run of looks from an issued bulletin to the next draft.
 - **Sensors.** A reading is accepted exactly when it's fresh, and joins its own sensor's window and no
-  other. A measured value is missing exactly when none of its sensors is fresh. Otherwise it's the
-  first fresh one's mean wind speed and gust, rounded median visibility or median ceiling.
+  other. It stays there for the window's length, unless the clock is set back or the sensor gives another
+  for the same moment. A measured value is missing exactly when none of its sensors is fresh. Otherwise
+  it's the first fresh one's mean wind speed and gust, rounded median visibility or median ceiling.
 - **The observer.** Any draft can be amended or sent, and any bulletin that's still kept can be
   corrected to say something else. Amending and correcting change the given groups of that bulletin
   and no others, and amending doesn't extend its time. Sending issues the drafts up to that one, as
@@ -84,6 +86,7 @@ Proved, of the functions that decide, for any weather and time that they're give
 The proofs stop at those functions. These are only tested:
 - the loop that gives them the time, the readings and the commands, looks about once a second, and
   hands bulletins over to be delivered and retried
+- that a failing or hung disk holds up no draft, and that the observer is warned of what isn't saved
 - reading the config, the sensors' replies and the commands
 - the wind's direction, the bulletin's text, and what the saved file holds
 
