@@ -490,9 +490,10 @@ test "corrections that are waiting survive a power cut, and the next takes the n
   })
 }
 
-test "whatever fails, each bulletin that the observer saw issued arrives" {
+// With no `faults` to replay, it tries them all.
+fn check_that_what_was_seen_arrives(faults: Str = "") {
   with_office(() => {
-    first = simulate(() => {
+    first = simulate(replay: faults, () => {
       program = start_command("office.json data", piped_input: "send 1\ncorrect 1 8000\n")
       wait(2s)
       program
@@ -513,4 +514,14 @@ test "whatever fails, each bulletin that the observer saw issued arrives" {
       if line.cut_text("issued 1: ").1 is some(text) { expect Peers.received.values().has(text) }
     }
   })
+}
+
+test "whatever fails, each bulletin that the observer saw issued arrives" {
+  check_that_what_was_seen_arrives()
+}
+
+test "nothing is shown as issued if the warning that it isn't saved is lost" {
+  check_that_what_was_seen_arrives(
+    "error(Disk.sync_yielding, 3, failed(other)), error(Stdout.write_unbuffered, 1, failed(other)), error(Disk.sync_yielding, 2, failed(other))"
+  )
 }
