@@ -77,4 +77,4 @@
 - The observer is shown a change once it's saved. If the save fails or takes over 2 s, it's shown with
   a warning, and drafting and issuing go on. A bulletin isn't delivered until it's saved. A stop tries
   one more save, for up to 5 s. What's still unsaved is lost, which is the one exception to rule 5.
-- Once 10,000 lines of the console are unread, further ones are dropped.
+- Once 10,000 messages on the console are unread, further ones are dropped.

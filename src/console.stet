@@ -5,18 +5,22 @@ import queue
 import tasks
 import time
 
-// Lines beyond these are dropped.
-const max_unread_lines = 10_000
+// Messages beyond these are dropped.
+const max_unread_messages = 10_000
 
 pub shared port Lines = queue.Queue<Text> { handle }
 
-pub fn new_queue() -> queue.Queue<Text> { queue.Queue<Text>.new(max_unread_lines) }
+pub fn new_queue() -> queue.Queue<Text> { queue.Queue<Text>.new(max_unread_messages) }
 
 fn lines(take request: queue.Request<Text>) -> queue.Response<Text> { Lines.handle(request) }
 
-pub fn say(message: Str) {
+pub fn say(line: Str) { say_together(["{line}"]) }
+
+// The lines are written as one message, so none is seen without those before it.
+pub fn say_together(message: [Text]) {
   stamp = time.Timestamp.of(Clock.now().round_down(1s))
-  _ = queue.try_put(lines, "{stamp} {printf.replace_control_chars(message)}\n")
+  stamped = message.map(line => "{stamp} {printf.replace_control_chars(line)}\n")
+  _ = queue.try_put(lines, stamped.join(""))
 }
 
 // Runs until it's canceled. Output that can't be written is lost, and the work goes on.

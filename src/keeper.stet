@@ -193,12 +193,12 @@ fn Keeper.tell_news(edit self) {
   if @unsaved_since is some(since) {
     if @save_failure is none and Clock.monotonic() - since < patience { return }
     if not @is_warned or not @news.is_empty() {
-      console.say("NOT SAVED, so delivery is on hold: {@save_failure else "the disk is slow"}")
+      @news.insert(0, "NOT SAVED, so delivery is on hold: {@save_failure else "the disk is slow"}")
     }
   } else if @is_warned {
-    console.say("saved again, so delivery goes on")
+    @news.insert(0, "saved again, so delivery goes on")
   }
 
   @is_warned = @unsaved_since is not none
-  for line in replace(edit @news, []) { console.say(line) }
+  if not @news.is_empty() { console.say_together(replace(edit @news, [])) }
 }
