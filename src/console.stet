@@ -16,7 +16,8 @@ fn lines(take request: queue.Request<Text>) -> queue.Response<Text> { Lines.hand
 
 pub fn say(line: Str) { say_together(["{line}"]) }
 
-// The lines are written as one message, so none is seen without those before it.
+// The lines are written as one message, so none is seen without those before it. Keep it short: a
+// pipe may take just part of a long one, and a stop then counts as a failure to write.
 pub fn say_together(message: [Text]) {
   stamp = time.Timestamp.of(Clock.now().round_down(1s))
   stamped = message.map(line => "{stamp} {printf.replace_control_chars(line)}\n")

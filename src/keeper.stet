@@ -188,17 +188,18 @@ fn Keeper.start_save(edit self) {
   if @unsaved_since is not none and not @is_saving { @is_saving = queue.try_put(copies, @book) }
 }
 
-// The observer hears of a change once it's saved, or else after a warning that it isn't.
+// The observer hears of a change once it's saved, or else with a warning that it isn't.
 fn Keeper.tell_news(edit self) {
-  if @unsaved_since is some(since) {
-    if @save_failure is none and Clock.monotonic() - since < patience { return }
-    if not @is_warned or not @news.is_empty() {
-      @news.insert(0, "NOT SAVED, so delivery is on hold: {@save_failure else "the disk is slow"}")
-    }
-  } else if @is_warned {
-    @news.insert(0, "saved again, so delivery goes on")
+  since = @unsaved_since else {
+    if @is_warned { console.say("saved again, so delivery goes on") }
+    @is_warned = false
+    for line in replace(edit @news, []) { console.say(line) }
+    return
   }
 
-  @is_warned = @unsaved_since is not none
-  if not @news.is_empty() { console.say_together(replace(edit @news, [])) }
+  if @save_failure is none and Clock.monotonic() - since < patience { return }
+  warning = "NOT SAVED, so delivery is on hold: {@save_failure else "the disk is slow"}"
+  if not @is_warned and @news.is_empty() { console.say(warning) }
+  @is_warned = true
+  for line in replace(edit @news, []) { console.say_together([warning, line]) }
 }
