@@ -7,11 +7,12 @@ import ./limits { Measure }
 
 with scenarios, Peers = World {}
 
-// The receiver, and the sensors at two sites. The backup site always sees 7 km.
+// The receiver, and the sensors at two sites.
 shared type World {
   knots: Int = 12,
   gust: Int? = none,  // It lasts for one reading.
   metres: Int = 20_000,
+  backup_metres: Int = 7000,
   feet: Int = 2500,
   frozen_at: Moment? = none,
   keys: Set<Text> = Set(),
@@ -46,7 +47,7 @@ World is Peers {
     is_backup = request.peer == "backup"
     fields: Text = match request.route {
       ["GET", "wind"] => "\"degrees\": 268, \"knots\": {@gust.take() else @knots}"
-      ["GET", "visibility"] => "\"metres\": {if is_backup { 7000 } else { @metres }}"
+      ["GET", "visibility"] => "\"metres\": {if is_backup { @backup_metres } else { @metres }}"
       ["GET", "cloud"] => "\"layers\": [\{\"oktas\": 6, \"feet\": {@feet}\}]"
       ["POST", "bulletins"] => return @receive(request)
       else => return FakeResponse { status: 404 }
@@ -524,4 +525,49 @@ test "nothing is shown as issued if the warning that it isn't saved is lost" {
   check_that_what_was_seen_arrives(
     "error(Disk.sync_yielding, 3, failed(other)), error(Stdout.write_unbuffered, 1, failed(other)), error(Disk.sync_yielding, 2, failed(other))"
   )
+}
+
+// An office whose times are a few seconds, with one limit on visibility and one on gusts.
+fn quick_config(
+  wind_window: Duration = 1s,
+  visibility_window: Duration = 1s,
+  amend_time: Duration = 1s,
+) -> Text {
+  main_site = peer_address("main")
+  backup_site = peer_address("backup")
+  """
+    \{
+      "station": "EGXX",
+      "deliver_to": "{peer_address("receiver")}/bulletins",
+      "wind": \{"sensors": ["{main_site}/wind"], "window": "{wind_window}"\},
+      "visibility": \{
+        "sensors": ["{main_site}/visibility", "{backup_site}/visibility"],
+        "window": "{visibility_window}"
+      \},
+      "cloud": \{"sensors": ["{main_site}/cloud"], "window": "1s"\},
+      "limits": \{"gust_knots": [35], "visibility_metres": [800]\},
+      "amend_time": "{amend_time}",
+      "improvement_time": "3s",
+      "poll_every": "1s", "stale_after": "2s"
+    \}
+    """
+}
+
+test "a sensor that comes back in fog doesn't report the clear air from before it failed" {
+  with_office(() => {
+    write_file("office.json", quick_config(visibility_window: 30s))
+    Peers.backup_metres = 400
+    program = start_keeper()
+    wait(25s)
+    Peers.metres = -1
+    wait(6s)
+    seen = program.stdout().size
+    Peers.metres = 400
+    wait(20s)
+    expect program.stdout()[seen..].contains("visibility comes from sensor 1")
+    expect Peers.received.values() == [
+      "METAR EGXX 010900Z AUTO 27012KT 9999 BKN025=",
+      "SPECI EGXX 010900Z AUTO 27012KT 0400 BKN025=",
+    ]
+  })
 }
