@@ -12,6 +12,11 @@ pub type Bank<T> {
   pub readonly stale_after: Duration,
   pub readonly window: Duration,
 }
+  claim every history in @histories {
+    every i in 0..history.size {
+      every j in 0..i { history[j].at < history[i].at }
+    }
+  }
 
 pub fn Bank.new<T>(sensor_count: Size, stale_after: Duration, window: Duration) -> Bank<T> {
   Bank { histories: List.filled_by(sensor_count, _ => List<Reading<T>>()), stale_after, window }
@@ -106,8 +111,17 @@ pub fn Bank.in_use(self, now: Moment) -> Size? {
 // The window of samples from the sensor that's in use.
 pub fn Bank.samples<T: Copy>(self, now: Moment) -> List<T> {
   claim result.is_empty() == @is_all_stale(now)
+
+  // They're its latest readings. No outage lies among them, and only an outage leaves any out.
   claim if @in_use(now) is some(chosen) {
-    identical(result, @histories[chosen].map(reading => reading.value))
+    readings = @histories[chosen]
+    first = readings.size - result.size
+    0 <= first < readings.size
+      and identical(result, readings[first..].map(reading => reading.value))
+      and (first == 0 or readings[first].at - readings[first - 1].at > @stale_after)
+      and every i in first + 1..readings.size {
+        readings[i].at - readings[i - 1].at <= @stale_after
+      }
   }
 
   sensor = @in_use(now) else return []
