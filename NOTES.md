@@ -8,10 +8,6 @@
 - **Should good news be withdrawn if the weather relapses while it waits?** Taken as no, so a special
   can say 9999 in a fog that has come back. The fog's own special follows, up to `amend_time` later.
   The alternative is to withdraw the draft, or to send the fog's special right behind it.
-- **What should a sensor's summary be just after an outage?** Taken as whatever its window holds. Its
-  readings from before the outage can outvote the new ones, so a bulletin may briefly say 9999 in a fog
-  that the backup had reported. After a long outage or a restart, one reading is the whole summary.
-  The alternative is to stay on the backup until the window has filled again.
 - **Does a rejected bulletin count as issued?** Taken as yes. So if the receiver rejects a fog's
   special, it hears of that fog only in the next bulletin. The alternative is to draft it again.
 - **Which answers from the receiver are final?** Taken as 2xx, 400 and 422. One that keeps answering
@@ -44,6 +40,7 @@
    accepts or rejects it.
 6. A bulletin never changes silently: each correction has the next number, and no number is used for
    two texts.
+7. No summary mixes a sensor's readings from before and after an outage.
 
 ## Other rules
 - Limits are judged on the summaries as a bulletin would report them, about once a second. So a
@@ -57,6 +54,8 @@
 - A reading is ignored if it's out of range (such as over 300 kt), more than 5 s in the future, or
   takes more than 5 s to come. The main sensor is used again as soon as it's fresh. A fresh reading
   that's older than its sensor's last one counts, and so do the newer ones.
+- An outage is a gap of more than `stale_after` between two successive readings of a sensor, by their
+  own times. Only those after it are summarized, even if that's one. A late reading can close the gap.
 - A draft holds the weather and the time of its drafting, and is never withdrawn. While it waits,
   changes are judged against it, with its amendments, so a further worsening gets a draft of its own.
   A worsening that the observer has amended out of it isn't drafted again until it has been issued.

@@ -73,7 +73,8 @@ Proved, of the functions that decide, for any weather and time that they're give
 - **Sensors.** A reading is accepted exactly when it's fresh, and joins its own sensor's window and no
   other. It stays there for the window's length, unless the clock is set back or the sensor gives another
   for the same moment. A measured value is missing exactly when none of its sensors is fresh. Otherwise
-  it's the first fresh one's mean wind speed and gust, rounded median visibility or median ceiling.
+  it's the first fresh one's mean wind speed and gust, rounded median visibility or median ceiling, from
+  just the readings since that sensor's last gap of more than `stale_after`.
 - **The observer.** Any draft can be amended or sent, and any bulletin that's still kept can be
   corrected to say something else. Amending and correcting change the given groups of that bulletin
   and no others, and amending doesn't extend its time. Sending issues the drafts up to that one, as

@@ -108,7 +108,8 @@ pub fn Bank.in_use(self, now: Moment) -> Size? {
   @histories.find_where(history => history.last() is some(latest) and @is_fresh(latest.at, now))
 }
 
-// The window of samples from the sensor that's in use.
+// The window of samples from the sensor that's in use, since its last outage. The readings from
+// before that are still kept, because one that comes late may close the gap.
 pub fn Bank.samples<T: Copy>(self, now: Moment) -> List<T> {
   claim result.is_empty() == @is_all_stale(now)
 
@@ -125,5 +126,8 @@ pub fn Bank.samples<T: Copy>(self, now: Moment) -> List<T> {
   }
 
   sensor = @in_use(now) else return []
-  @histories[sensor].map(reading => reading.value)
+  history = @histories[sensor]
+  var from = history.size - 1
+  while from > 0 and history[from].at - history[from - 1].at <= @stale_after { from -= 1 }
+  history[from..].map(reading => reading.value)
 }

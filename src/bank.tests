@@ -57,3 +57,24 @@ test "a sensor carries on after the clocks are set back" {
   sensors.hear(0, 0s, 2)
   expect sensors.samples(start) == [2]
 }
+
+test "only a gap of more than stale_after is an outage" {
+  var sensors = two_sensors()
+  sensors.hear(0, 0s, 1)
+  sensors.hear(0, 60s, 2)
+  expect sensors.samples(start + 60s) == [1, 2]
+  sensors.hear(0, 120s + 1us, 3)
+  expect sensors.samples(start + 121s) == [3]
+  sensors.hear(0, 130s, 4)
+  expect sensors.samples(start + 130s) == [3, 4]
+}
+
+test "an outage goes by the readings' own times, and not by when they came" {
+  (late, expected): (Duration, List<Int>) = each((5s, [3]), (30s, [1, 2, 3]))
+  var sensors = two_sensors()
+  expect sensors.record(0, Reading { at: start, value: 1 }, start + 60s)
+  expect sensors.record(0, Reading { at: start + 66s, value: 3 }, start + 62s)
+  expect sensors.samples(start + 62s) == [3]
+  expect sensors.record(0, Reading { at: start + late, value: 2 }, start + 64s)
+  expect sensors.samples(start + 64s) == expected
+}
