@@ -9,7 +9,8 @@ with scenarios, Peers = World {}
 
 // The receiver, and the sensors at two sites.
 shared type World {
-  knots: Int = 12,
+  knots: List<Int> = [12],  // The sensor reads each in turn, over and over.
+  wind_readings: Size = 0,
   gust: Int? = none,  // It lasts for one reading.
   metres: Int = 20_000,
   backup_metres: Int = 7000,
@@ -35,18 +36,24 @@ fn World.receive(edit self, request: PeerRequest) -> FakeResponse {
 
 fn World.set(edit self, measure: Measure, value: Int) {
   match measure {
-    :wind_knots => @knots = value
+    :wind_knots => @knots = [value]
     :gust_knots => @gust = value
     :visibility_metres => @metres = value
     :ceiling_feet => @feet = value
   }
 }
 
+fn World.read_knots(edit self) -> Int {
+  next = @knots[@wind_readings % @knots.size]
+  @wind_readings += 1
+  @gust.take() else next
+}
+
 World is Peers {
   fn respond(edit self, request: PeerRequest) -> FakeResponse {
     is_backup = request.peer == "backup"
     fields: Text = match request.route {
-      ["GET", "wind"] => "\"degrees\": 268, \"knots\": {@gust.take() else @knots}"
+      ["GET", "wind"] => "\"degrees\": 268, \"knots\": {@read_knots()}"
       ["GET", "visibility"] => "\"metres\": {if is_backup { @backup_metres } else { @metres }}"
       ["GET", "cloud"] => "\"layers\": [\{\"oktas\": 6, \"feet\": {@feet}\}]"
       ["POST", "bulletins"] => return @receive(request)
@@ -569,5 +576,24 @@ test "a sensor that comes back in fog doesn't report the clear air from before i
       "METAR EGXX 010900Z AUTO 27012KT 9999 BKN025=",
       "SPECI EGXX 010900Z AUTO 27012KT 0400 BKN025=",
     ]
+  })
+}
+
+test "a gust limit counts a peak, however near it is to the mean" {
+  // The first bulletin has just the first reading.
+  (before, after, reported): (List<Int>, List<Int>, Str) = each(
+    ([22, 23, 23, 36], [28, 28, 29, 39], "27022KT 27026G36KT"),
+    ([31, 31, 31, 31], [29, 30, 30, 35], "27031KT 27031G35KT"),
+    ([31, 31, 31, 31], [30, 30, 30, 34], "27031KT"),
+  )
+
+  with_office(() => {
+    write_file("office.json", quick_config(wind_window: 4s))
+    Peers.knots = before
+    _program = start_keeper()
+    wait(7.5s)
+    Peers.knots = after
+    wait(20s)
+    expect Peers.received.values().map(text => "{text.words().list()[4]}").join(" ") == reported
   })
 }
