@@ -1,10 +1,6 @@
 # Notes
 
 ## Open questions
-- **Should a gust limit count every peak?** Taken as no: only a gust that a bulletin would report,
-  10 kt or more above the mean. So with a limit of 35, a mean of 31 with peaks of 39 crosses nothing,
-  and a wind that rises to that from 26G36 is even drafted as an improvement. The alternative is to
-  judge the peak, and to report it whenever it's past a limit.
 - **Should good news be withdrawn if the weather relapses while it waits?** Taken as no, so a special
   can say 9999 in a fog that has come back. The fog's own special follows, up to `amend_time` later.
   The alternative is to withdraw the draft, or to send the fog's special right behind it.
@@ -41,13 +37,15 @@
 6. A bulletin never changes silently: each correction has the next number, and no number is used for
    two texts.
 7. No summary mixes a sensor's readings from before and after an outage.
+8. A measured wind is past a gust limit exactly when its peak reaches that limit, and the draft's text
+   shows it.
 
 ## Other rules
 - Limits are judged on the summaries as a bulletin would report them, about once a second. So a
   sudden fog takes up to half of its window to count.
-- Wind is the mean over the window. It has a gust if the peak is 10 kt or more above that, and is VRB
-  if half of it cancels out. With no gust, a gust limit is judged on the mean. A change of direction
-  alone drafts nothing.
+- Wind is the mean over the window. It has a gust if the peak is 10 kt or more above that, or reaches
+  a gust limit that the mean doesn't. It's VRB if half of it cancels out. A wind that the observer types
+  is judged on its gust, or on its mean if it has none. A change of direction alone drafts nothing.
 - Visibility is the median, rounded down to 50 m below 800, to 100 m below 5000 and to 1 km above.
   Cloud is the reading with the median ceiling (5 oktas or more). A tie goes to the worse.
 - A visibility of 9999 means 10 km or more, and is below no limit. So a higher limit acts as 10 km.

@@ -60,8 +60,8 @@ Proved, of the functions that decide, for any weather and time that they're give
 - **Drafts.** A draft has the weather of its drafting. None stays once the keeper has seen its time
   pass, and none goes out by itself sooner, unless a later one is due or the clock is set back.
 - **Limits.** Wind and gusts cross a limit by reaching it, and visibility and ceiling by falling below
-  it. A peak only counts as a gust if it's 10 kt or more above the mean. 9999 is below no limit, and a
-  missing value is neither past a limit nor clear of it.
+  it. A measured wind is past a gust limit exactly when its peak reaches it. 9999 is below no limit,
+  and a missing value is neither past a limit nor clear of it.
 - **Specials.** Unless a routine bulletin is drafted, a look at the weather drafts a special exactly
   when a limit is newly crossed or an improvement has lasted. Both are judged against the last
   bulletin issued or, while drafts wait, against the newest as it's been amended. A worsening that

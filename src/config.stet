@@ -73,8 +73,16 @@ pub fn Config.new_sensors(self) -> Sensors {
   claim @sets_up(result.wind, @wind)
     and @sets_up(result.visibility, @visibility)
     and @sets_up(result.cloud, @cloud)
+  claim every value: Int {
+    result.gust_limits.has(value) == @limits.has(Limit { measure: :gust_knots, value })
+  }
 
-  Sensors { wind: @new_bank(@wind), visibility: @new_bank(@visibility), cloud: @new_bank(@cloud) }
+  Sensors {
+    wind: @new_bank(@wind),
+    visibility: @new_bank(@visibility),
+    cloud: @new_bank(@cloud),
+    gust_limits: @limits.gust_knots.map(knots => Int(knots)),
+  }
 }
 
 fn Config.new_bank<T>(self, instrument: Instrument) -> Bank<T> {

@@ -1,12 +1,18 @@
 // All of the airfield's sensors, and the weather that they show.
 import ./bank { Bank, Reading }
+import ./limits { Limit }
 import ./summary { WindSample }
 import ./weather { Metres, Sky, Weather }
 
 pub type Element = wind | visibility | cloud
 pub type Sample = wind(WindSample) | visibility(Metres) | cloud(Sky)
 
-pub data Sensors { wind: Bank<WindSample>, visibility: Bank<Metres>, cloud: Bank<Sky> }
+pub data Sensors {
+  wind: Bank<WindSample>,
+  visibility: Bank<Metres>,
+  cloud: Bank<Sky>,
+  gust_limits: List<Int>,
+}
 
 // `sensor` is a position among those of the sample's kind. Returns false if the reading isn't
 // fresh.
@@ -30,6 +36,8 @@ pub fn Sensors.record(edit self, sensor: Size, reading: Reading<Sample>, now: Mo
     identical(@cloud, old @cloud)
   }
 
+  claim @gust_limits == old @gust_limits
+
   at = reading.at
   match reading.value {
     :wind(value) => @wind.record(sensor, Reading { at, value }, now)
@@ -52,13 +60,19 @@ pub fn Sensors.weather(self, now: Moment) -> Weather {
   claim (result.visibility is none) == @visibility.is_all_stale(now)
   claim (result.sky is none) == @cloud.is_all_stale(now)
 
-  claim result.wind?.knots == summary.wind(@wind.samples(now))?.knots
-  claim result.wind?.gust == summary.wind(@wind.samples(now))?.gust
+  claim result.wind?.knots == summary.wind(@wind.samples(now), @gust_limits)?.knots
+  claim result.wind?.gust == summary.wind(@wind.samples(now), @gust_limits)?.gust
   claim result.visibility == summary.visibility(@visibility.samples(now))
   claim result.sky == summary.sky(@cloud.samples(now))
 
+  // The wind is past a gust limit exactly when a sample reaches it.
+  claim every value in @gust_limits {
+    Limit { measure: :gust_knots, value }.is_crossed(result)
+      == @wind.samples(now).any(sample => sample.knots >= value)
+  }
+
   Weather {
-    wind: summary.wind(@wind.samples(now)),
+    wind: summary.wind(@wind.samples(now), @gust_limits),
     visibility: summary.visibility(@visibility.samples(now)),
     sky: summary.sky(@cloud.samples(now)),
   }

@@ -1,39 +1,42 @@
 // Turns one sensor's recent samples into the value that a bulletin reports.
 import ./weather { Bearing, Knots, Metres, Sky, Wind }
 
-// A peak this far above the mean is reported as a gust.
+// A peak this far above the mean is reported as a gust, whatever the limits.
 const gust_margin_knots = 10
 
 pub type Degrees = Int where 0 <= it <= 360
 pub data WindSample { degrees: Degrees, knots: Knots }
 
-pub fn wind(samples: [WindSample]) -> Wind? {
+pub fn wind(samples: [WindSample], gust_limits: [Int]) -> Wind? {
   claim (result is none) == samples.is_empty()
 
-  // The speed is the mean to the nearest knot, and a gust is the peak if that's 10 kt or more above
-  // it.
+  // The speed is the mean to the nearest knot.
   claim if result is some(mean) {
     -samples.size
       < 2 * (mean.knots * samples.size - samples.sum(sample => sample.knots))
       <= samples.size
   }
 
+  // A gust is the peak, if that's 10 kt or more above the mean or reaches a limit that it doesn't.
   claim if result is some(mean) {
     if mean.gust is some(gust) {
-      gust >= mean.knots + 10
+      (gust >= mean.knots + 10 or gust_limits.any(limit => mean.knots < limit <= gust))
         and samples.any(sample => sample.knots == gust)
         and samples.all(sample => sample.knots <= gust)
     } else {
-      samples.all(sample => sample.knots < mean.knots + 10)
+      samples.all(sample => sample.knots < mean.knots + 10) and every limit in gust_limits {
+        limit <= mean.knots or samples.all(sample => sample.knots < limit)
+      }
     }
   }
 
   peak = try samples.map(sample => sample.knots).max()
   mean = (samples.sum(sample => sample.knots) + samples.size / 2) / samples.size
+  is_gusty = peak >= mean + gust_margin_knots or gust_limits.any(limit => mean < limit <= peak)
   Wind {
     direction: if mean == 0 { none } else { mean_direction(samples) },
     knots: mean,
-    gust: if peak >= mean + gust_margin_knots { peak } else { none },
+    gust: if is_gusty { peak } else { none },
   }
 }
 

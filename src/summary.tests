@@ -1,7 +1,8 @@
+import ./helpers { weather_of }
 import ./weather { Layer }
 
 fn wind_of(samples: [(Degrees, Knots)]) -> Wind? {
-  wind(samples.map(((degrees, knots)) => WindSample { degrees, knots }))
+  wind(samples.map(((degrees, knots)) => WindSample { degrees, knots }), [])
 }
 
 test "wind on either side of north is from the north" {
@@ -23,8 +24,23 @@ test "a gust is ten knots or more above the mean" {
   expect wind_of([(270, 10), (270, 30)]) == Wind { direction: 270, knots: 20, gust: 30 }
 }
 
+test "a smaller peak is a gust too, if it reaches a limit that the mean doesn't" {
+  (readings, limits, group): (List<Knots>, List<Int>, Str) = each(
+    ([22, 23, 23, 36], [35], "27026G36KT"),
+    ([28, 28, 29, 39], [35], "27031G39KT"),
+    ([29, 30, 30, 35], [35], "27031G35KT"),
+    ([30, 30, 30, 34], [35], "27031KT"),
+    ([35, 35, 35, 39], [35], "27036KT"),
+    ([35, 35, 35, 39], [39, 35], "27036G39KT"),
+    ([34, 35, 35, 35], [35], "27035KT"),
+  )
+
+  expect wind(readings.map(knots => WindSample { degrees: 270, knots }), limits)
+    == weather_of(group).wind
+}
+
 test "the mean wind is between the lightest and the strongest" (samples: List<WindSample>) {
-  mean = wind(samples) else return
+  mean = wind(samples, []) else return
   expect samples.any(sample => sample.knots <= mean.knots)
   expect samples.any(sample => sample.knots >= mean.knots)
 }
