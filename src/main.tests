@@ -18,6 +18,7 @@ shared type World {
   frozen_at: Moment? = none,
   keys: Set<Text> = Set(),
   received: Map<(Int, Int), Text> = Map(),
+  withdrawn: Int? = none,  // a number that must never arrive
 }
 
 fn World.receive(edit self, request: PeerRequest) -> FakeResponse {
@@ -28,7 +29,8 @@ fn World.receive(edit self, request: PeerRequest) -> FakeResponse {
 
   // A repeat has the same key and the same text, and nothing arrives ahead of its turn.
   expect @received.get((number, correction)) == if is_new { none } else { text }
-  expect number == 1 or @received.has((number - 1, 0))
+  expect number != @withdrawn
+  for earlier in 1..number { expect earlier == @withdrawn or @received.has((earlier, 0)) }
   expect correction == 0 or @received.has((number, correction - 1))
   @received[(number, correction)] = text
   FakeResponse { status: 201 }
@@ -595,5 +597,70 @@ test "a gust limit counts a peak, however near it is to the mean" {
     Peers.knots = after
     wait(20s)
     expect Peers.received.values().map(text => "{text.words().list()[4]}").join(" ") == reported
+  })
+}
+
+// Returns as SPECI 2 is drafted with 9999, after METAR 1 with 0400. It will wait for 10 s.
+fn start_with_good_news() -> HostProcess {
+  write_file("office.json", quick_config(amend_time: 10s))
+  Peers.metres = 400
+  program = start_keeper()
+  expect says(program, 12s, "issued 1: METAR EGXX 010900Z AUTO 27012KT 0400 BKN025=")
+  Peers.metres = 20_000
+  expect says(program, 6s, "draft 2")
+  expect program.stdout().ends_with("SPECI EGXX 010900Z AUTO 27012KT 9999 BKN025=\n")
+  program
+}
+
+test "good news is withdrawn if the fog comes back while it waits" {
+  with_office(() => {
+    program = start_with_good_news()
+    Peers.withdrawn = 2
+    wait(5s)
+    Peers.metres = 400
+    expect says(program, 3s, "Z withdrawn 2: the improvement didn't hold\n")
+    for command in ["send 2", "amend 2 8000", "correct 2 8000"] {
+      expect answers(program, command, "refused")
+    }
+
+    expect not says(program, 10s, "draft 3")
+    Peers.metres = 20_000
+    expect not says(program, 3s, "draft 3")
+    expect says(program, 3s, "draft 3")
+    expect says(program, 12s, "delivered bulletin 3")
+    expect Peers.received.keys() == [(1, 0), (3, 0)]
+    expect Peers.received.get((3, 0)) == "SPECI EGXX 010900Z AUTO 27012KT 9999 BKN025="
+  })
+}
+
+test "good news that the observer has amended goes out, and then the fog that came back" {
+  with_office(() => {
+    program = start_with_good_news()
+    expect answers(program, "amend 2 8000", "draft 2")
+    wait(5s)
+    Peers.metres = 400
+    expect says(program, 14s, "delivered bulletin 3")
+    expect Peers.received.values() == [
+      "METAR EGXX 010900Z AUTO 27012KT 0400 BKN025=",
+      "SPECI EGXX 010900Z 27012KT 8000 BKN025=",
+      "SPECI EGXX 010900Z AUTO 27012KT 0400 BKN025=",
+    ]
+  })
+}
+
+test "good news that's kept over a restart is withdrawn, even if its time is up" {
+  with_office(() => {
+    start_with_good_news().signal(:kill)
+    Peers.withdrawn = 2
+    Peers.metres = 400
+    wait(each(1s, 20s))
+    second = start_keeper()
+    expect says(second, 1s, "withdrawn 2")
+
+    // It doesn't come back, and nor does its number.
+    scenarios.power_loss()
+    Peers.metres = 20_000
+    expect says(start_keeper(), 16s, "delivered bulletin 3")
+    expect Peers.received.keys() == [(1, 0), (3, 0)]
   })
 }
