@@ -1,3 +1,5 @@
+import json
+import ./groups
 import ./helpers { changes, nine_o_clock, weather_of }
 import ./limits { Limit }
 
@@ -101,4 +103,112 @@ test "after a correction for the worse, the sensors' better value has to last th
   _ = office.book.correct(1, changes("0400"))
   office.see("9999", 12m)
   expect office.drafted == ["25 SPECI 9999"]
+}
+
+const fog_and_cloud = [
+  Limit { measure: :visibility_metres, value: 800 },
+  Limit { measure: :ceiling_feet, value: 500 },
+]
+
+// With looks 10 s apart, an improvement has lasted at its second, and a draft waits for four.
+fn quick_desk() -> Desk {
+  Desk {
+    station: "EGXX",
+    routine: Schedule { period: 2m, offset: 0s },
+    amend_time: 40s,
+    lookout: Lookout.new(fog_and_cloud, 10s),
+  }
+}
+
+table Turn      | groups: Str {
+  fog           | "0400"
+  clear_air     | "9999"
+  no_visibility | "////"
+  low_cloud     | "BKN002"
+  clear_sky     | "NCD"
+  all_clear     | "9999 NCD"
+}
+
+type Step = see(Turn) | see_twice(Turn) | amend_newest(Turn) | correct_last(Turn) | restart
+
+// `good_news` has the limits that each unamended special was drafted for, if it had no other
+// reason. `timed` has those whose improvement began before this look.
+type Shift {
+  duty: Desk,
+  book: Ledger,
+  seen: Weather,
+  now: Moment = nine_o_clock,
+  good_news: Map<Int, List<Limit>> = Map(),
+  timed: List<Limit> = [],
+}
+
+fn Shift.drafted_for(self, draft: Draft) -> List<Limit> {
+  @good_news.get(draft.bulletin.number) else []
+}
+
+fn Shift.expected_withdrawals(self) -> List<Draft> {
+  relapsed = @book.drafts.filter(draft => @drafted_for(draft).any(limit => limit.is_crossed(@seen)))
+  var told: List<Weather> = [@seen, @book.issued.last()?.weather else Weather {}]
+  for draft in @book.drafts {
+    if not relapsed.has(draft) { told.extend([draft.measured, draft.bulletin.weather]) }
+  }
+
+  untold = fog_and_cloud.filter(limit => not told.any(weather => limit.is_crossed(weather)))
+  relapsed.filter(draft => not untold.any(limit => limit.is_crossed(draft.measured)))
+}
+
+fn Shift.check_a_look(edit self) {
+  waiting = copy @book.drafts
+  expected = @expected_withdrawals()
+  progress = @duty.advance(edit @book, @seen, @now)
+  @now += 10s
+  expect waiting.filter(
+    draft => not @book.drafts.has(draft) and not @book.outbox.has(draft.bulletin)
+  ) == expected
+
+  newest = @book.drafts.last_where(draft => draft != progress.drafted)
+  reported = newest?.bulletin.weather else @book.issued.last()?.weather else Weather {}
+  is_worse = fog_and_cloud.any(limit => {
+    limit.is_crossed(@seen)
+      and not limit.is_crossed(reported)
+      and not limit.is_crossed(newest?.measured else Weather {})
+  })
+
+  better = fog_and_cloud.filter(limit => limit.is_crossed(reported) and limit.is_clear(@seen))
+  afresh = expected.flat_map(draft => @drafted_for(draft))
+  lasted = better.filter(limit => @timed.has(limit) and not afresh.has(limit))
+  @timed = better
+  if progress.drafted?.bulletin.kind == :routine { return }
+
+  expect (progress.drafted is not none) == (is_worse or not lasted.is_empty())
+  if progress.drafted is some(draft) and not is_worse { @good_news[draft.bulletin.number] = lasted }
+}
+
+test "whatever the weather and the observer do, just the good news that has relapsed is withdrawn" (
+  steps: List<Step>,
+) {
+  var shift = Shift { duty: quick_desk(), book: Ledger.new(), seen: weather_of("0400 BKN002") }
+  shift.check_a_look()
+  for step in steps {
+    match step {
+      :see(turn) | :see_twice(turn) => shift.seen = groups.apply(changes(turn.groups), shift.seen)
+      :amend_newest(turn) => {
+        number = shift.book.drafts.last()?.bulletin.number else continue
+        _ = shift.book.amend(number, changes(turn.groups))
+        _ = shift.good_news.swap_remove(number)
+      }
+      :correct_last(turn) => {
+        number = shift.book.issued.last()?.number else continue
+        _ = shift.book.correct(number, changes(turn.groups)) catch :no_change {}
+      }
+      :restart => {
+        shift.book = json.decode_saved<Ledger>(json.encode(shift.book))
+        shift.duty = quick_desk()
+        shift.timed.clear()
+      }
+    }
+
+    shift.check_a_look()
+    if step is :see_twice(_) { shift.check_a_look() }
+  }
 }
