@@ -1,9 +1,11 @@
 # Notes
 
 ## Open questions
-- **Should good news be withdrawn if the weather relapses while it waits?** Taken as no, so a special
-  can say 9999 in a fog that has come back. The fog's own special follows, up to `amend_time` later.
-  The alternative is to withdraw the draft, or to send the fog's special right behind it.
+- **Should relapsed good news be withdrawn if it's the only report of a worsening?** Say the observer
+  takes low cloud out of one bulletin, and the next, drafted for a lifting fog, has that cloud. The first
+  is issued, and the fog comes back. If the cloud is still measured, the second is withdrawn and the cloud
+  is drafted again. If it has gone or is missing, taken as no, by rule 9: the second goes out, and the
+  fog's special follows. The alternative is to withdraw it, and never report that cloud.
 - **Does a rejected bulletin count as issued?** Taken as yes. So if the receiver rejects a fog's
   special, it hears of that fog only in the next bulletin. The alternative is to draft it again.
 - **Which answers from the receiver are final?** Taken as 2xx, 400 and 422. One that keeps answering
@@ -39,6 +41,8 @@
 7. No summary mixes a sensor's readings from before and after an outage.
 8. A measured wind is past a gust limit exactly when its peak reaches that limit, and the draft's text
    shows it.
+9. Only an unamended special whose improvement has relapsed is ever withdrawn, and no worsening goes
+   unreported because of it.
 
 ## Other rules
 - Limits are judged on the summaries as a bulletin would report them, about once a second. So a
@@ -54,9 +58,15 @@
   that's older than its sensor's last one counts, and so do the newer ones.
 - An outage is a gap of more than `stale_after` between two successive readings of a sensor, by their
   own times. Only those after it are summarized, even if that's one. A late reading can close the gap.
-- A draft holds the weather and the time of its drafting, and is never withdrawn. While it waits,
-  changes are judged against it, with its amendments, so a further worsening gets a draft of its own.
-  A worsening that the observer has amended out of it isn't drafted again until it has been issued.
+- A draft holds the weather and the time of its drafting. While it waits, changes are judged against
+  it, with its amendments, so a further worsening gets a draft of its own. A worsening that the observer
+  has amended out of it isn't drafted again until it has been issued.
+- A waiting special is withdrawn at the first look that crosses any limit whose lasting improvement it
+  was drafted for, even if its time is up then, or after a restart with other limits. A routine draft,
+  one that was also drafted for a worsening and one that's been amended never are. Nor is one that was
+  saved without those limits, by an earlier version. A missing value withdraws nothing.
+- After a withdrawal the other drafts stay as they are, even if they repeat the good news. Changes are
+  judged against the newest, or else the last bulletin, and the withdrawn improvements are timed afresh.
 - An improvement past several limits of one measure has to have lasted past all of them. But any
   bulletin reports all of the current weather, including an improvement that's still being timed.
 - A restart, or a jump of the clock that's backward or over 30 s, starts an improvement's time again.

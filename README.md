@@ -2,7 +2,8 @@
 
 A worker that reads wind, visibility and cloud sensors, and drafts routine bulletins (METAR) on
 schedule and special ones (SPECI) when the weather crosses the office's limits. The observer has a
-short time to amend each draft. Then it goes out regardless, and delivery is retried.
+short time to amend each draft. Then it goes out, unless it's good news that hasn't held, and delivery
+is retried.
 
 ## Running it
 
@@ -25,6 +26,10 @@ It prints each draft with its number, and the observer types:
 
 Values are METAR groups: wind (`27015KT`, `VRB02KT`, `00000KT`), visibility in metres (`0800`) and
 cloud (`FEW003 BKN005`, or `NCD` for none). `/////KT`, `////` and `//////` mark each one missing.
+
+If the weather relapses while a special waits with nothing but an improvement, and the observer hasn't
+amended it, the console says `withdrawn 2: the improvement didn't hold`. The receiver never gets that
+number, and the commands refuse it.
 
 ## The config
 [demo/office.json](demo/office.json) is an example, with short times.
@@ -70,6 +75,11 @@ Proved, of the functions that decide, for any weather and time that they're give
   value, a step back of the clock or a gap of over 30 s starts that again. It has lasted once the set
   time has passed for every limit that its measure has cleared. That's proved of each look, and
   src/improvement.stet proves it of a whole run of looks from an issued bulletin to the next draft.
+- **Withdrawals.** A special with no worsening behind it records just the limits whose improvement has
+  lasted, and any other draft records none. A draft is withdrawn exactly when it's unamended and one of
+  those limits is crossed again, even if its time is up. The exception is one that's past a limit which
+  the sensors, the last bulletin and the drafts that haven't relapsed don't show. A withdrawn draft isn't
+  issued, the others are unchanged, and its improvements are timed afresh.
 - **Sensors.** A reading is accepted exactly when it's fresh, and joins its own sensor's window and no
   other. It stays there for the window's length, unless the clock is set back or the sensor gives another
   for the same moment. A measured value is missing exactly when none of its sensors is fresh. Otherwise

@@ -1,13 +1,18 @@
-// Decides what to draft and what to issue, given the weather and the time.
+// Decides what to draft, withdraw and issue, given the weather and the time.
 import ./bulletin { Bulletin, Kind, Station }
 import ./ledger { Draft, Ledger }
-import ./limits { Lookout }
+import ./limits { Limit, Lookout }
 import ./schedule { Schedule }
 import ./weather { Weather }
 
 pub data Desk { station: Station, routine: Schedule, amend_time: Duration, lookout: Lookout }
 
-pub data Progress { issued: List<Bulletin>, drafted: Draft? }
+pub data Progress { withdrawn: List<Draft>, issued: List<Bulletin>, drafted: Draft? }
+
+// The drafts that weren't withdrawn.
+pub spec fn Progress.kept(self, before: Ledger) -> [Draft] {
+  before.drafts.filter(draft => not @withdrawn.has(draft))
+}
 
 // The newest draft, apart from one that has just been made.
 pub spec fn last_waiting(book: Ledger, just_drafted: Draft?) -> Draft? {
@@ -19,6 +24,36 @@ pub spec fn last_waiting(book: Ledger, just_drafted: Draft?) -> Draft? {
 pub spec fn last_report(book: Ledger, just_drafted: Draft?) -> Weather {
   if last_waiting(book, just_drafted) is some(draft) { return draft.bulletin.weather }
   if book.issued.last() is some(sent) { sent.weather } else { Weather {} }
+}
+
+// A worsening that the observer has amended out of a draft doesn't count while that one waits.
+pub spec fn is_worsening(
+  limit: Limit,
+  current: Weather,
+  book: Ledger,
+  just_drafted: Draft?,
+) -> Bool {
+  limit.is_crossed(current)
+    and not limit.is_crossed(last_report(book, just_drafted))
+    and not (last_waiting(book, just_drafted) is some(draft) and limit.is_crossed(draft.measured))
+}
+
+pub spec fn is_false_good_news(draft: Draft, current: Weather) -> Bool {
+  draft.bulletin.kind != :routine
+    and not draft.bulletin.is_reviewed
+    and any limit in draft.cleared { limit.is_crossed(current) }
+}
+
+// The draft is past this limit, and without the false good news nothing else would be.
+pub spec fn is_only_report(draft: Draft, limit: Limit, book: Ledger, current: Weather) -> Bool {
+  limit.is_crossed(draft.measured)
+    and not limit.is_crossed(current)
+    and not limit.is_crossed(book.issued.last()?.weather else Weather {})
+    and every other in book.drafts {
+      if limit.is_crossed(other.measured) or limit.is_crossed(other.bulletin.weather) {
+        is_false_good_news(other, current)
+      }
+    }
 }
 
 pub fn Desk.advance(edit self, edit book: Ledger, current: Weather, now: Moment) -> Progress {
@@ -40,24 +75,49 @@ pub fn Desk.advance(edit self, edit book: Ledger, current: Weather, now: Moment)
 
   claim every draft in book.drafts { now < draft.due or draft == result.drafted }
 
-  // A draft leaves only for the outbox, and none does while they're all still open.
-  claim (old book.drafts).map(draft => draft.bulletin).first_items(result.issued.size)
+  // A draft remembers the improvements that have lasted, unless it has another reason to go out.
+  claim if result.drafted is some(draft) {
+    if draft.bulletin.kind is :routine
+        or any watch in @lookout.watches { is_worsening(watch.limit, current, book, draft) } {
+      draft.cleared.is_empty()
+    } else {
+      every limit: Limit {
+        draft.cleared.has(limit) == any watch in @lookout.watches {
+          watch.limit == limit and @lookout.has_lasted(watch, now)
+        }
+      }
+    }
+  }
+
+  // False good news is withdrawn, even if its time is up, unless a worsening would go unreported.
+  claim every draft in result.withdrawn { (old book.drafts).has(draft) }
+  claim every draft in old book.drafts {
+    result.withdrawn.has(draft)
+      == (is_false_good_news(draft, current) and not any watch in old @lookout.watches {
+        is_only_report(draft, watch.limit, old book, current)
+      })
+  }
+
+  // Any other draft leaves only for the outbox, and none does while they're all still open.
+  claim result.kept(old book).map(draft => draft.bulletin).first_items(result.issued.size)
     == result.issued
-  claim result.issued.size <= old book.drafts.size
+  claim result.issued.size <= result.kept(old book).size
     and book.drafts
-      == (old book.drafts)[result.issued.size..]
+      == result.kept(old book)[result.issued.size..]
         + if result.drafted is some(draft) { [draft] } else { [] }
   claim book.outbox == old book.outbox + result.issued
   claim book.issued.last() == (result.issued.last() else (old book.issued).last())
-  claim if every draft in old book.drafts { draft.bulletin.observed_at <= now < draft.due } {
+  claim if every draft in result.kept(old book) { draft.bulletin.observed_at <= now < draft.due } {
     result.issued.is_empty()
   }
 
-  claim if result.issued.is_empty() and result.drafted is none { book == old book }
+  claim if result.withdrawn.is_empty() and result.issued.is_empty() and result.drafted is none {
+    book == old book
+  }
 
   // The observer's time for a draft is only cut short if a later one has to go out.
   claim if result.issued.size > 0 {
-    newest = (old book.drafts)[result.issued.size - 1]
+    newest = result.kept(old book)[result.issued.size - 1]
     now >= newest.due or now < newest.bulletin.observed_at
   }
 
@@ -73,17 +133,18 @@ pub fn Desk.advance(edit self, edit book: Ledger, current: Weather, now: Moment)
   }
 
   // Improvements are timed against the last report, from the first of an unbroken run of looks.
-  claim @lookout.is_after_look(old @lookout, last_report(book, result.drafted), current, now)
+  claim @lookout.is_after_look(
+    old @lookout,
+    last_report(book, result.drafted),
+    current,
+    now,
+    result.withdrawn.flat_map(draft => draft.cleared),
+  )
 
-  // Unless a routine bulletin is drafted, a special is drafted exactly when there's a reason for
-  // it. A worsening that the observer has amended out of a draft is no reason while that one waits.
+  // Unless a routine bulletin is drafted, a special is drafted exactly when it has a reason.
   claim if result.drafted?.bulletin.kind != :routine {
     (result.drafted is not none) == any watch in @lookout.watches {
-      (watch.limit.is_crossed(current)
-          and not watch.limit.is_crossed(last_report(book, result.drafted))
-          and not (last_waiting(book, result.drafted) is some(draft)
-            and watch.limit.is_crossed(draft.measured)))
-        or @lookout.has_lasted(watch, now)
+      is_worsening(watch.limit, current, book, result.drafted) or @lookout.has_lasted(watch, now)
     }
   }
 
@@ -99,14 +160,37 @@ pub fn Desk.advance(edit self, edit book: Ledger, current: Weather, now: Moment)
     if @lookout.has_lasted(watch, now) { result.drafted is not none }
   }
 
+  withdrawn = book.drafts.filter(draft => @must_withdraw(draft, book, current))
+  book.withdraw(withdrawn)
   issued = book.issue_due(now)
   reported = book.baseline()
-  @lookout.look(reported, current, now)
+  @lookout.look(reported, current, now, withdrawn.flat_map(draft => draft.cleared))
   put_to_observer = book.drafts.last()?.measured else Weather {}
   kind = @kind_needed(book.last_routine, reported, put_to_observer, current, now)
-    else return Progress { issued, drafted: none }
+    else return Progress { withdrawn, issued, drafted: none }
 
-  Progress { issued, drafted: book.draft(@station, kind, current, now, now + @amend_time) }
+  is_good_news = kind is :special and not @lookout.has_worsened(reported, current, put_to_observer)
+  cleared = if is_good_news { @lookout.cleared(now) } else { [] }
+  drafted = book.draft(@station, kind, current, now, now + @amend_time, cleared)
+  Progress { withdrawn, issued, drafted }
+}
+
+// Good news can be the only report of a worsening, if the observer took that out of the bulletin
+// before it. Once the sensors no longer show the worsening, no new draft could report it instead.
+fn Desk.must_withdraw(self, draft: Draft, book: Ledger, current: Weather) -> Bool {
+  draft.has_relapsed(current) and not @lookout.watches.any(watch => {
+    watch.limit.is_crossed(draft.measured) and not is_shown_elsewhere(watch.limit, book, current)
+  })
+}
+
+// Whether anything but relapsed good news shows this limit as crossed.
+fn is_shown_elsewhere(limit: Limit, book: Ledger, current: Weather) -> Bool {
+  limit.is_crossed(current)
+    or (book.issued.last() is some(sent) and limit.is_crossed(sent.weather))
+    or book.drafts.any(other => {
+      not other.has_relapsed(current)
+        and (limit.is_crossed(other.measured) or limit.is_crossed(other.bulletin.weather))
+    })
 }
 
 // A routine bulletin does a special's job too, if both fall due at once.

@@ -4,7 +4,13 @@ import ./helpers { changes, nine_o_clock, weather_of }
 import ./limits { Limit }
 
 // An office whose only limits are on visibility. `drafted` has a line for each draft but the first.
-type Office { duty: Desk, book: Ledger, now: Moment, drafted: List<Text> = [] }
+type Office {
+  duty: Desk,
+  book: Ledger,
+  now: Moment,
+  drafted: List<Text> = [],
+  withdrawn: List<Int> = [],
+}
 
 // Returns the office at 09:05, after a routine bulletin with this visibility.
 fn Office.new(visibility: Str) -> Office {
@@ -24,7 +30,9 @@ fn Office.new(visibility: Str) -> Office {
 
 fn Office.see(edit self, visibility: Str, span: Duration) {
   for _ in 0..span / 10s {
-    if @duty.advance(edit @book, weather_of(visibility), @now).drafted is some(draft) {
+    progress = @duty.advance(edit @book, weather_of(visibility), @now)
+    @withdrawn.extend(progress.withdrawn.map(draft => draft.bulletin.number))
+    if progress.drafted is some(draft) {
       @drafted.push("{(@now - nine_o_clock) / 1m} {draft.bulletin.kind.code} {visibility}")
     }
 
@@ -58,11 +66,12 @@ test "weather that hovers at a limit gets one special" {
   expect office.drafted == ["5 SPECI 0750"]
 }
 
-test "fog that returns while good news waits is drafted at once" {
+test "fog that returns while good news waits withdraws it" {
   var office = Office("0400")
   office.see("9999", 11m)
   office.see("0400", 5m)
-  expect office.drafted == ["15 SPECI 9999", "16 SPECI 0400"]
+  expect office.drafted == ["15 SPECI 9999"] and office.withdrawn == [2]
+  expect office.book.outbox.map(sent => sent.number) == [1]
 }
 
 test "an improvement that a routine bulletin has told needs no special" {

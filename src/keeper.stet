@@ -175,6 +175,7 @@ fn Keeper.advance(edit self) {
   }
 
   progress = @duty.advance(edit @book, Airfield.weather(now), now)
+  for draft in progress.withdrawn { @news.push(wording.withdrawn(draft)) }
   for sent in progress.issued { @news.push(wording.issued(sent)) }
   if progress.drafted is some(draft) { @news.push(wording.draft(draft)) }
 }

@@ -1,14 +1,17 @@
-// The life of each bulletin: drafted, perhaps amended, issued, delivered and perhaps corrected.
+// The life of each bulletin: drafted, perhaps amended, issued, delivered and perhaps corrected. A
+// draft of good news may be withdrawn instead.
 import json { Json }
 import ./bulletin { Bulletin, Kind, Station }
 import ./groups { Change }
+import ./limits { Limit }
 import ./weather { Weather }
 
 // How long an issued bulletin is kept, so that it can be corrected.
 const kept_for = 24h
 
-// `measured` is what the sensors showed, whatever the observer has made of it since.
-pub data Draft { bulletin: Bulletin, measured: Weather, due: Moment }
+// `measured` is what the sensors showed, whatever the observer has made of it since. If a special
+// was drafted for improvements alone, `cleared` has their limits.
+pub data Draft { bulletin: Bulletin, measured: Weather, due: Moment, cleared: List<Limit> = [] }
 
 pub type Ledger {
   pub readonly drafts: List<Draft> = [],
@@ -73,7 +76,7 @@ pub table Refusal | message: Str {
 pub fn Ledger.new() -> Ledger { Ledger {} }
 
 // What a change in the weather is judged against. That's the last bulletin issued, unless a draft
-// is waiting: that one is sure to go out before any new draft could.
+// is waiting: that one goes out before any new draft could, if it isn't withdrawn.
 pub fn Ledger.baseline(self) -> Weather {
   claim if @drafts.last() is some(newest) { result == newest.bulletin.weather }
   claim if @drafts.is_empty() and @issued.last() is some(sent) { result == sent.weather }
@@ -90,6 +93,7 @@ pub fn Ledger.draft(
   measured: Weather,
   now: Moment,
   due: Moment,
+  take cleared: List<Limit> = [],
 ) -> Draft {
   claim @drafts == old @drafts + [result] and @issued == old @issued and @outbox == old @outbox
   claim result.bulletin.number == old @last_number + 1 == @last_number
@@ -100,10 +104,25 @@ pub fn Ledger.draft(
     bulletin: Bulletin { station, number: @last_number, kind, observed_at: now, weather: measured },
     measured,
     due,
+    cleared,
   }
 
   @drafts.push(drafted)
   drafted
+}
+
+// Whether this is good news that's no longer true, and that the observer hasn't amended.
+pub fn Draft.has_relapsed(self, current: Weather) -> Bool {
+  @bulletin.kind is :special
+    and not @bulletin.is_reviewed
+    and @cleared.any(limit => limit.is_crossed(current))
+}
+
+pub fn Ledger.withdraw(edit self, withdrawn: [Draft]) {
+  claim @drafts == (old @drafts).filter(draft => not withdrawn.has(draft))
+  claim @issued == old @issued and @outbox == old @outbox and @last_number == old @last_number
+
+  @drafts.retain(draft => not withdrawn.has(draft))
 }
 
 // A draft from the future is left over from before the clock was set back, and mustn't wait for it.

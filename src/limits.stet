@@ -106,6 +106,7 @@ pub spec fn Lookout.is_after_look(
   reported: Weather,
   current: Weather,
   now: Moment,
+  withdrawn: [Limit],
 ) -> Bool {
   @improvement_time == before.improvement_time
     and @last_look == now
@@ -114,16 +115,25 @@ pub spec fn Lookout.is_after_look(
       watch.limit == before.watches[at].limit
         and if not (watch.limit.is_crossed(reported) and watch.limit.is_clear(current)) {
           watch.better_since is none
-        } else if before.has_just_looked(now) and before.watches[at].better_since is some(since) {
-          watch.better_since == since
-        } else {
-          watch.better_since == now
-        }
+        } else if before.has_just_looked(now)
+            and not withdrawn.has(watch.limit)
+            and before.watches[at].better_since is some(since) {
+              watch.better_since == since
+            } else {
+              watch.better_since == now
+            }
     }
 }
 
-// Starts, continues or breaks off the timing of each improvement.
-pub fn Lookout.look(edit self, reported: Weather, current: Weather, now: Moment) {
+// Starts, continues or breaks off the timing of each improvement. Those that have just been
+// withdrawn are timed afresh.
+pub fn Lookout.look(
+  edit self,
+  reported: Weather,
+  current: Weather,
+  now: Moment,
+  withdrawn: [Limit] = [],
+) {
   claim @watches.size == old @watches.size and @improvement_time == old @improvement_time
   claim every at, watch in @watches { watch.limit == (old @watches)[at].limit }
 
@@ -137,14 +147,14 @@ pub fn Lookout.look(edit self, reported: Weather, current: Weather, now: Moment)
   }
 
   // A timer keeps its start for as long as the looks are at most 30 s apart, and only for so long.
-  claim @is_after_look(old self, reported, current, now)
+  claim @is_after_look(old self, reported, current, now, withdrawn)
 
   is_unbroken = @last_look is some(last) and last.is_within_last(longest_gap, now)
   @last_look = now
   for edit watch in @watches {
     if not (watch.limit.is_crossed(reported) and watch.limit.is_clear(current)) {
       watch.better_since = none
-    } else if watch.better_since is none or not is_unbroken {
+    } else if watch.better_since is none or not is_unbroken or withdrawn.has(watch.limit) {
       watch.better_since = now
     }
   }
@@ -186,7 +196,23 @@ pub fn Lookout.has_improved(self, now: Moment) -> Bool {
 
   claim result == any watch in @watches { @has_lasted(watch, now) }
 
-  @watches.any(watch => watch.better_since is not none and @has_settled(watch.limit.measure, now))
+  not @cleared(now).is_empty()
+}
+
+// The limits whose improvement has lasted.
+pub fn Lookout.cleared(self, now: Moment) -> List<Limit> {
+  claim every limit in result {
+    any watch in @watches { watch.limit == limit and @has_lasted(watch, now) }
+  }
+
+  claim every watch in @watches {
+    if @has_lasted(watch, now) { result.has(watch.limit) }
+  }
+
+  lasted = @watches.filter(
+    watch => watch.better_since is not none and @has_settled(watch.limit.measure, now)
+  )
+  lasted.map(watch => watch.limit)
 }
 
 fn Lookout.has_settled(self, measure: Measure, now: Moment) -> Bool {

@@ -9,6 +9,10 @@ pub fn draft(open: Draft) -> Text {
   "draft {open.bulletin.number}, open until {time.time_of_day(open.due.round_down(1s))}: {open.bulletin.text()}"
 }
 
+pub fn withdrawn(dropped: Draft) -> Text {
+  "withdrawn {dropped.bulletin.number}: the improvement didn't hold"
+}
+
 pub fn issued(sent: Bulletin) -> Text { "issued {sent.number}: {sent.text()}" }
 
 pub fn source(element: Element, in_use: Size?) -> Text {
