@@ -74,6 +74,35 @@ test "fog that returns while good news waits withdraws it" {
   expect office.book.outbox.map(sent => sent.number) == [1]
 }
 
+test "a relapse past one limit withdraws the news of both, even as its time runs out" {
+  var office = Office("0400")
+  office.see("9999", 12m)
+  office.see("1000", 12m)
+  expect office.drafted == ["15 SPECI 9999", "27 SPECI 1000"] and office.withdrawn == [2]
+}
+
+test "a relapse to worse than the last bulletin is drafted in place of the good news" {
+  var office = Office("1000")
+  office.see("9999", 11m)
+  office.see("0400", 10s)
+  expect office.drafted == ["15 SPECI 9999", "16 SPECI 0400"] and office.withdrawn == [2]
+}
+
+test "a missing value withdraws nothing" {
+  var office = Office("0400")
+  office.see("9999", 11m)
+  office.see("////", 5m)
+  expect office.book.outbox.map(sent => sent.number) == [1, 2]
+}
+
+test "a routine draft is never withdrawn, even if it took the place of good news" {
+  var office = Office("0400")
+  office.see("0400", 15m)
+  office.see("9999", 11m)
+  office.see("0400", 5m)
+  expect office.drafted == ["30 METAR 9999", "31 SPECI 0400"] and office.withdrawn.is_empty()
+}
+
 test "an improvement that a routine bulletin has told needs no special" {
   var office = Office("0400")
   office.see("0400", 20m)
@@ -220,4 +249,36 @@ test "whatever the weather and the observer do, just the good news that has rela
     shift.check_a_look()
     if step is :see_twice(_) { shift.check_a_look() }
   }
+}
+
+fn Shift.see(edit self, looks: [Str]) {
+  for line in looks {
+    @seen = weather_of(line)
+    @check_a_look()
+  }
+}
+
+fn Shift.issued(self) -> List<Text> {
+  @book.outbox.map(sent => "{sent.number}{groups.encode(sent.weather).trim_prefix("/////KT")}")
+}
+
+test "good news that was drafted along with a worsening goes out" {
+  var shift = Shift { duty: quick_desk(), book: Ledger.new(), seen: Weather {} }
+  shift.see(["0400 NCD", "9999 NCD", "9999 BKN002"])
+  shift.see(["0400 BKN002"; 5])
+  expect shift.issued() == ["1 0400 NCD", "2 9999 BKN002", "3 0400 BKN002"]
+}
+
+test "an overruled worsening isn't lost with the good news that carried it" {
+  (relapse, issued): (Str, List<Text>) = each(
+    ("0400 BKN002", ["1 0400 NCD", "3 0400 BKN002"]),
+    ("0400 NCD", ["1 0400 NCD", "2 9999 BKN002", "3 0400 NCD"]),
+  )
+
+  var shift = Shift { duty: quick_desk(), book: Ledger.new(), seen: Weather {} }
+  shift.see(["0400 BKN002"])
+  _ = shift.book.amend(1, changes("NCD"))
+  shift.see(["9999 BKN002"; 4])
+  shift.see([relapse; 5])
+  expect shift.issued() == issued
 }

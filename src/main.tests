@@ -664,3 +664,44 @@ test "good news that's kept over a restart is withdrawn, even if its time is up"
     expect Peers.received.keys() == [(1, 0), (3, 0)]
   })
 }
+
+test "good news that was saved without its limits goes out, and then the fog that came back" {
+  with_office(() => {
+    write_file("office.json", quick_config())
+    write_file(
+      "data/ledger.json",
+      `{"last_number": 2, "last_routine": "2027-03-01T09:00:00Z", "drafts": [`
+        + `{"bulletin": {"station": "EGXX", "number": 1, "kind": "routine", "weather": {"visibility": 400},`
+        + `"observed_at": "2027-03-01T08:58:00Z"}, "measured": {"visibility": 400}, "due": "2027-03-01T09:00:00Z"},`
+        + `{"bulletin": {"station": "EGXX", "number": 2, "kind": "special", "weather": {"visibility": 9999},`
+        + `"observed_at": "2027-03-01T08:59:00Z"}, "measured": {"visibility": 9999}, "due": "2027-03-01T09:01:00Z"}]}`,
+    )
+
+    Peers.metres = 400
+    expect says(start_keeper(), 3s, "delivered bulletin 3")
+    expect Peers.received.get((2, 0)) == "SPECI EGXX 010859Z AUTO /////KT 9999 //////="
+    expect Peers.received.get((3, 0)) == "SPECI EGXX 010900Z AUTO 27012KT 0400 BKN025="
+  })
+}
+
+test "an amendment that races the fog either keeps the good news or is refused" {
+  with_office(() => {
+    program = start_with_good_news()
+    simulate(only: [], () => {
+      Peers.metres = 400
+      wait(each(0s, 1s, 2s))
+      program.type_text("amend 2 8000\n")
+    })
+
+    wait(3s)
+    is_refused = program.stdout().contains("refused")
+    expect program.stdout().contains("withdrawn 2") == is_refused
+    wait(12s)
+    expect Peers.received.values()[1..]
+      == if is_refused {
+        []
+      } else {
+        ["SPECI EGXX 010900Z 27012KT 8000 BKN025=", "SPECI EGXX 010900Z AUTO 27012KT 0400 BKN025="]
+      }
+  })
+}
