@@ -18,7 +18,8 @@ shared type World {
   frozen_at: Moment? = none,
   keys: Set<Text> = Set(),
   received: Map<(Int, Int), Text> = Map(),
-  withdrawn: Int? = none,  // a number that must never arrive
+  first_status: u16 = 201,  // the answer to bulletin 1
+  withdrawn: Int? = none,   // a number that must never arrive
 }
 
 fn World.receive(edit self, request: PeerRequest) -> FakeResponse {
@@ -33,7 +34,7 @@ fn World.receive(edit self, request: PeerRequest) -> FakeResponse {
   for earlier in 1..number { expect earlier == @withdrawn or @received.has((earlier, 0)) }
   expect correction == 0 or @received.has((number, correction - 1))
   @received[(number, correction)] = text
-  FakeResponse { status: 201 }
+  FakeResponse { status: if number == 1 { @first_status } else { 201 } }
 }
 
 fn World.set(edit self, measure: Measure, value: Int) {
@@ -703,5 +704,19 @@ test "an amendment that races the fog either keeps the good news or is refused" 
       } else {
         ["SPECI EGXX 010900Z 27012KT 8000 BKN025=", "SPECI EGXX 010900Z AUTO 27012KT 0400 BKN025="]
       }
+  })
+}
+
+test "a bulletin that's too large for the receiver doesn't hold up a fog's special" {
+  with_office(() => {
+    write_file("office.json", quick_config())
+    Peers.first_status = 413
+    since = scenarios.checkpoint()
+    program = start_keeper()
+    expect says(program, 3s, "REJECTED with status 413, and won't be sent again: bulletin 1")
+    Peers.metres = 400
+    expect says(program, 5s, "delivered bulletin 2")
+    wait(5s)
+    expect since.outgoing_calls("POST").size == 2
   })
 }
