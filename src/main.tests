@@ -720,3 +720,18 @@ test "a bulletin that's too large for the receiver doesn't hold up a fog's speci
     expect since.outgoing_calls("POST").size == 2
   })
 }
+
+test "a bulletin is tried again unless the answer accepts it or blames the bulletin itself" {
+  status = each(200..600)
+  with_office(() => {
+    write_file("office.json", quick_config())
+    Peers.first_status = u16(status)
+    since = scenarios.checkpoint()
+    program = start_keeper()
+    wait(3s)
+    is_rejected = status is 400 | 413 | 422
+    expect program.stdout().contains("REJECTED") == is_rejected
+    expect program.stdout().contains("delivered bulletin 1") == (status < 300)
+    expect since.outgoing_calls("POST").size == if is_rejected or status < 300 { 1 } else { 2 }
+  })
+}
