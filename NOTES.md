@@ -8,9 +8,6 @@
   fog's special follows. The alternative is to withdraw it, and never report that cloud.
 - **Does a rejected bulletin count as issued?** Taken as yes. So if the receiver rejects a fog's
   special, it hears of that fog only in the next bulletin. The alternative is to draft it again.
-- **Which answers from the receiver are final?** Taken as 2xx, 400 and 422. One that keeps answering
-  409 to a repeat, or 413 to a long text, holds up every later bulletin, and no command skips it. A
-  text can be long, since every cloud layer that a sensor gives is reported.
 - **Should bulletins be delivered while they can't be saved?** Taken as no, so that no number is used
   for two texts. So a disk that's full or hung silences the airfield, with a warning on the console.
 - **Should waits ignore a clock that's set back?** Taken as no. A step back to before a draft was made
@@ -79,8 +76,8 @@
 - A bulletin says AUTO unless the observer amended, sent or corrected it.
 - A bulletin can be corrected for at least 24 hours from its drafting. A correction goes out at once,
   and is refused if it changes nothing.
-- Delivery is retried without end, at pauses that double from 1 s to 30 s. A 400 or 422 is a
-  rejection: the observer is told, and the next bulletin goes ahead.
+- Delivery is retried without end, at pauses that double from 1 s to 30 s. After a rejection, the
+  observer is told, and the next bulletin goes ahead.
 - The observer is shown a change once it's saved. If the save fails or takes over 2 s, it's shown with
   a warning, and drafting and issuing go on. A bulletin isn't delivered until it's saved. A stop tries
   one more save, for up to 5 s. What's still unsaved is lost, which is the one exception to rule 5.

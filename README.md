@@ -51,7 +51,9 @@ A sensor answers a GET with its latest reading, and the time that it took it:
     {"at": "2027-03-01T09:00:00Z", "metres": 8000}
     {"at": "2027-03-01T09:00:00Z", "layers": [{"oktas": 6, "feet": 2500}]}
 
-The receiver gets a POST. It may get one twice, with the same `Idempotency-Key` header.
+The receiver gets a POST. It may get one twice, with the same `Idempotency-Key` header, and it has to
+answer a repeat with a 2xx. A 400, 413 or 422 rejects the bulletin for good. Any other failure, even a 409,
+is retried without end, and later bulletins wait behind it. Withdrawn drafts leave gaps in the numbers.
 
     {"station": "EGXX", "number": 1, "correction": 2,
      "text": "METAR COR EGXX 010900Z 27012KT 8000 BKN025 RMK COR2="}
@@ -92,7 +94,7 @@ Proved, of the functions that decide, for any weather and time that they're give
 - **Numbers.** Drafts get rising numbers, and a correction gets the number after its bulletin's last.
 - **Delivery.** Whatever is issued or corrected joins the end of the outbox. The bulletin that's picked
   for delivery is the first in the outbox as last saved, and it counts as answered only after a 2xx, a
-  400 or a 422.
+  400, a 413 or a 422.
 
 The proofs stop at those functions. These are only tested:
 - the loop that gives them the time, the readings and the commands, looks about once a second, and

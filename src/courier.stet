@@ -13,11 +13,11 @@ const longest_pause = 30s
 
 pub type Answer = accepted | rejected(status: u16)
 
-// Only 400 and 422 blame the bulletin itself. Any other failure would hit the next one too.
+// Only 400, 413 and 422 blame the bulletin itself. Any other failure would hit the next one too.
 fn answer_of(status: u16) -> Answer? {
   match status {
     200..=299 => :accepted
-    400 | 422 => :rejected(status)
+    400 | 413 | 422 => :rejected(status)
     else => none
   }
 }
@@ -28,7 +28,7 @@ pub fn deliver(receiver: Url, parcel: Bulletin) -> Answer? {
     any post(_, posted) returned outcome {
       posted == parcel
         and outcome.status() is some(status)
-        and if answer is :accepted { 200 <= status < 300 } else { status == 400 or status == 422 }
+        and if answer is :accepted { 200 <= status < 300 } else { status is 400 | 413 | 422 }
     }
   }
 
