@@ -104,16 +104,18 @@ test "a mistake in the config is named" {
     (`"5m"`, `"0s"`, "from 1s to 24h"),
     (`"5m"`, `"5m", "routine_offset": "-1m"`, "routine_offset must"),
     (`"20s"`, `"5m"`, "amend_time must"),
-    (`"25s"`, `"10s"`, "poll_every must"),
+    (`"25s"`, `"10s"`, "poll_every must be less than stale_after"),
     ("http://", "ftp://", "http or https URL"),
     ("ceiling_feet", "cieling_feet", "cieling_feet"),
     ("800", "-800", "visibility_metres"),
+    ("[35]", "[35, 0]", "gust_knots"),
+    (`"1m"`, `"0s"`, "improvement_time"),
   )
 
   with_office(() => {
     write_file("office.json", office_config().replace(right, wrong))
     outcome = run_command("office.json data")
-    expect outcome.exit_code == 2 and outcome.stderr.contains(message)
+    expect outcome.exit_code == 2 and outcome.stdout.is_empty() and outcome.stderr.contains(message)
   })
 }
 
