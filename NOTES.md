@@ -6,24 +6,6 @@
   is issued, and the fog comes back. If the cloud is still measured, the second is withdrawn and the cloud
   is drafted again. If it has gone or is missing, taken as no, by rule 9: the second goes out, and the
   fog's special follows. The alternative is to withdraw it, and never report that cloud.
-- **Does a rejected bulletin count as issued?** Taken as yes. So if the receiver rejects a fog's
-  special, it hears of that fog only in the next bulletin. The alternative is to draft it again.
-- **Should bulletins be delivered while they can't be saved?** Taken as no, so that no number is used
-  for two texts. So a disk that's full or hung silences the airfield, with a warning on the console.
-- **Should waits ignore a clock that's set back?** Taken as no. A step back to before a draft was made
-  issues it at once, and a smaller one gives the observer that much longer. The next routine bulletin
-  can come up to a period later than it would have. The alternative is to count elapsed time.
-- **Should the observer's word outlast a sensor that disagrees?** Changes are judged against the last
-  bulletin as it was issued, with its amendments and corrections. So if the observer reports 9999
-  while the sensor still reads 400 m, a special with the sensor's value is drafted as soon as that
-  bulletin is out. That's the safe reading, but a sensor that is fresh and wrong has to be taken out
-  of the config.
-- **May the observer fill in a value that has no fresh sensor?** Taken as yes. The program itself
-  never does.
-- **Is losing a value worth a special?** Taken as no, since no limit is crossed. The observer is told,
-  and the next bulletin marks it missing. A value that comes back past a limit is a worsening.
-- **Does "on time" mean drafted or sent at the scheduled minute?** Taken as drafted. It goes out when
-  the time to amend it is over.
 
 ## Rules that must always hold
 1. A routine bulletin is drafted at each scheduled time, and no draft waits for the observer beyond
@@ -67,18 +49,26 @@
 - An improvement past several limits of one measure has to have lasted past all of them. But any
   bulletin reports all of the current weather, including an improvement that's still being timed.
 - A restart, or a jump of the clock that's backward or over 30 s, starts an improvement's time again.
+- Changes are judged against the last bulletin with its amendments and corrections. So a fresh sensor
+  that the observer has overruled drafts again once that bulletin is out.
+- The observer may fill in a missing value. Losing a value is no special: the observer is told, and the
+  next bulletin marks it missing. A value that comes back past a limit is a worsening.
+- "On time" means drafted at the scheduled minute. It goes out when the time to amend it is over.
 - If a routine and a special fall due together, only the routine is drafted.
 - Each start waits for every sensor to answer or fail, which takes up to 5 s.
 - At the first start, or after scheduled times were missed, one routine bulletin is drafted at once.
   A draft that was left from before goes out with its own time.
 - If the clock is set back to more than a period before the last routine bulletin, another is drafted
   at once. After a smaller step back, the scheduled times that had already passed aren't repeated.
+  A step back to before a draft was made issues it at once, and a smaller one gives the observer that
+  much longer.
 - A bulletin says AUTO unless the observer amended, sent or corrected it.
 - A bulletin can be corrected for at least 24 hours from its drafting. A correction goes out at once,
   and is refused if it changes nothing.
 - Delivery is retried without end, at pauses that double from 1 s to 30 s. After a rejection, the
-  observer is told, and the next bulletin goes ahead.
+  observer is told, and the next bulletin goes ahead. A rejected bulletin counts as issued, so its news
+  isn't drafted again.
 - The observer is shown a change once it's saved. If the save fails or takes over 2 s, it's shown with
-  a warning, and drafting and issuing go on. A bulletin isn't delivered until it's saved. A stop tries
+  a warning, and drafting and issuing go on. Nothing is delivered until it's saved. A stop tries
   one more save, for up to 5 s. What's still unsaved is lost, which is the one exception to rule 5.
 - Once 10,000 messages on the console are unread, further ones are dropped.

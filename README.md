@@ -101,7 +101,8 @@ The proofs stop at those functions. These are only tested:
   hands bulletins over to be delivered and retried
 - that a failing or hung disk holds up no draft, and that the observer is warned of what isn't saved
 - reading the config, the sensors' replies and the commands
-- the wind's direction, the bulletin's text, and what the saved file holds
+- the wind's direction, the bulletin's text, and what the saved file holds, and so that the text shows
+  each gust that counts, and that a draft can still be withdrawn after a restart
 
 The whole program is run in simulation across each kind of limit, and with failing sensors, a failing
 receiver, kills, power cuts and a bad disk. The built one is run with a week's backlog and a console
