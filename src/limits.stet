@@ -115,13 +115,13 @@ pub spec fn Lookout.is_after_look(
       watch.limit == before.watches[at].limit
         and if not (watch.limit.is_crossed(reported) and watch.limit.is_clear(current)) {
           watch.better_since is none
-        } else if before.has_just_looked(now)
-            and not withdrawn.has(watch.limit)
-            and before.watches[at].better_since is some(since) {
-              watch.better_since == since
-            } else {
-              watch.better_since == now
-            }
+        } else if withdrawn.has(watch.limit) {
+          watch.better_since == now
+        } else if before.has_just_looked(now) and before.watches[at].better_since is some(since) {
+          watch.better_since == since
+        } else {
+          watch.better_since == now
+        }
     }
 }
 
