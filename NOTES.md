@@ -1,18 +1,17 @@
 # Notes
 
 ## Open questions
-- **Should relapsed good news be withdrawn if it's the only report of a worsening?** Say the observer
-  takes low cloud out of one bulletin, and the next, drafted for a lifting fog, has that cloud. The first
-  is issued, and the fog comes back. If the cloud is still measured, the second is withdrawn and the cloud
-  is drafted again. If it has gone or is missing, taken as no, by rule 9: the second goes out, and the
-  fog's special follows. The alternative is to withdraw it, and never report that cloud.
+- **Does a reading count if it was taken before `in`, but first answered after it?** Taken as no, since it
+  may be from the cleaning. So a sensor whose clock is slow comes back later by that much, which is at
+  most `stale_after`. The alternative is to count it, and risk a special from that one reading.
 
 ## Rules that must always hold
 1. A routine bulletin is drafted at each scheduled time, and no draft waits for the observer beyond
    the time to amend it.
 2. Weather that worsens past a limit, against the last bulletin, is drafted at once.
 3. An improvement drafts a special only when it has lasted the set time without a break.
-4. A value comes from the first sensor in the list that's fresh. If none is, it's marked missing.
+4. A drafted value is the one being held, or else comes from the first fresh sensor in service, or else
+   is marked missing. No hold outlasts its time.
 5. An issued bulletin is never lost, even in a power cut. It's sent, in order, until the receiver
    accepts or rejects it.
 6. A bulletin never changes silently: each correction has the next number, and no number is used for
@@ -22,6 +21,8 @@
    shows it.
 9. Only an unamended special whose improvement has relapsed is ever withdrawn, and no worsening goes
    unreported because of it.
+10. Nothing that a sensor answers while it's out of service ever reaches a bulletin.
+11. A hold never hides a limit that the sensors have newly crossed.
 
 ## Other rules
 - Limits are judged on the summaries as a bulletin would report them, about once a second. So a
@@ -37,6 +38,15 @@
   that's older than its sensor's last one counts, and so do the newer ones.
 - An outage is a gap of more than `stale_after` between two successive readings of a sensor, by their
   own times. Only those after it are summarized, even if that's one. A late reading can close the gap.
+- A sensor that's out of service is still polled, and its failures are still told. Once it's back, a
+  reading is ignored if it was asked for or dated before then, or is no newer than one that it gave while
+  it was out. A URL that's listed twice for one element is one sensor, and goes out and in as one.
+- A held value takes the sensors' place in all of the rules below. So it can withdraw good news, and a
+  held worsening that the observer has amended out of a waiting draft waits for that one to be issued.
+- For a hold, the sensors show what a bulletin would report without it. So one that's typed while the
+  value is missing overrules nothing, and a new hold doesn't inherit what the old one overruled.
+- After a restart, a hold keeps its end time even if `longest_hold` is now shorter, and doesn't overrule a
+  limit that's new. If its time is up and the sensors show worse at once, the reason given is its time.
 - A draft holds the weather and the time of its drafting. While it waits, changes are judged against
   it, with its amendments, so a further worsening gets a draft of its own. A worsening that the observer
   has amended out of it isn't drafted again until it has been issued.
@@ -44,6 +54,8 @@
   was drafted for, even if its time is up then, or after a restart with other limits. A routine draft,
   one that was also drafted for a worsening and one that's been amended never are. Nor is one that was
   saved without those limits, by an earlier version. A missing value withdraws nothing.
+- A relapsed special still goes out if it's the only report of a worsening: one that the observer took out
+  of the bulletin before it, and that has since gone or is missing. The relapse's own special follows.
 - After a withdrawal the other drafts stay as they are, even if they repeat the good news. Changes are
   judged against the newest, or else the last bulletin, and the withdrawn improvements are timed afresh.
 - An improvement past several limits of one measure has to have lasted past all of them. But any
@@ -62,7 +74,8 @@
   at once. After a smaller step back, the scheduled times that had already passed aren't repeated.
   A step back to before a draft was made issues it at once, and a smaller one gives the observer that
   much longer.
-- A bulletin says AUTO unless the observer amended, sent or corrected it.
+- A bulletin says AUTO unless it was drafted with a held value, or the observer amended, sent or
+  corrected it.
 - A bulletin can be corrected for at least 24 hours from its drafting. A correction goes out at once,
   and is refused if it changes nothing.
 - Delivery is retried without end, at pauses that double from 1 s to 30 s. After a rejection, the
