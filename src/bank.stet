@@ -1,7 +1,5 @@
 // The recent readings of the sensors that measure one thing: a main one, and then its backups.
-
-// A sensor's clock may run this far ahead of ours.
-const allowed_skew = 5s
+import ./service { Service, allowed_skew }
 
 // `at` is the sensor's own time for the reading, so one that repeats itself goes stale.
 pub data Reading<T> { at: Moment, value: T }
@@ -9,6 +7,7 @@ pub data Reading<T> { at: Moment, value: T }
 // Each sensor has a history of its own, oldest first, so a backup takes over with a full window.
 pub type Bank<T> {
   pub readonly histories: List<List<Reading<T>>>,
+  pub readonly services: List<Service>,
   pub readonly stale_after: Duration,
   pub readonly window: Duration,
 }
@@ -18,8 +17,19 @@ pub type Bank<T> {
     }
   }
 
+  // A sensor that's out of service has no readings, so it's never fresh, and comes back with none.
+  claim @services.size == @histories.size
+  claim every sensor, state in @services {
+    if state.is_out { @histories[sensor].is_empty() }
+  }
+
 pub fn Bank.new<T>(sensor_count: Size, stale_after: Duration, window: Duration) -> Bank<T> {
-  Bank { histories: List.filled_by(sensor_count, _ => List<Reading<T>>()), stale_after, window }
+  Bank {
+    histories: List.filled_by(sensor_count, _ => List<Reading<T>>()),
+    services: List.filled(sensor_count, Service.new()),
+    stale_after,
+    window,
+  }
 }
 
 pub spec fn Bank.has_fresh_reading(self, sensor: Int, now: Moment) -> Bool {
@@ -37,19 +47,29 @@ fn Bank.is_fresh(self, at: Moment, now: Moment) -> Bool {
 }
 
 // Whether this is what `before` has to become when it's offered a reading. A fresh one takes its
-// place among its sensor's, after those of the window before it. Nothing else changes.
+// place among its sensor's, after those of the window before it, unless it's from while that sensor
+// was out of service. Nothing else changes.
 pub spec fn Bank.is_after_reading(
   self,
   before: Bank<T>,
   sensor: Int,
   reading: Reading<T>,
   now: Moment,
+  took: Duration,
 ) -> Bool {
+  is_fresh = -5s <= now - reading.at <= before.stale_after
   @stale_after == before.stale_after
     and @window == before.window
     and @histories.size == before.histories.size
+    and every each, state in before.services {
+      if each == sensor and is_fresh {
+        @services[each].is_after_answer(state, reading.at, took, now)
+      } else {
+        @services[each] == state
+      }
+    }
     and every each, history in before.histories {
-      if each == sensor and -5s <= now - reading.at <= before.stale_after {
+      if each == sensor and is_fresh and before.services[each].counts(reading.at, took, now) {
         identical(
           @histories[each],
           history.filter(earlier => reading.at - @window < earlier.at < reading.at)
@@ -62,19 +82,25 @@ pub spec fn Bank.is_after_reading(
     }
 }
 
-// Returns false, and keeps nothing, if the reading is already stale or is from the future.
+// Returns false, and keeps nothing, if the reading is already stale or is from the future. Nor is
+// one kept that's from while its sensor was out of service. `took` is the time since it was asked
+// for.
 pub fn Bank.record<T: Copy>(
   edit self,
   sensor: Size,
   take reading: Reading<T>,
   now: Moment,
+  took: Duration = 0s,
 ) -> Bool {
   require sensor < @histories.size
   claim result == (-5s <= now - old reading.at <= @stale_after)
-  claim @is_after_reading(old self, sensor, old reading, now)
+  claim @is_after_reading(old self, sensor, old reading, now, took)
 
   // A good reading brings its sensor back, and no reading puts a working sensor out of use.
-  claim if result { @has_fresh_reading(sensor, now) }
+  claim if result and (old @services)[sensor].counts(old reading.at, took, now) {
+    @has_fresh_reading(sensor, now)
+  }
+
   claim every each in 0..@histories.size {
     if (old self).has_fresh_reading(each, now) { @has_fresh_reading(each, now) }
   }
@@ -87,6 +113,7 @@ pub fn Bank.record<T: Copy>(
   }
 
   if not @is_fresh(reading.at, now) { return false }
+  if not @services[sensor].admit(reading.at, took, now) { return true }
 
   // This also drops an earlier copy of the reading, and any that a clock that was set back has left
   // in the future.
@@ -97,8 +124,36 @@ pub fn Bank.record<T: Copy>(
   true
 }
 
+pub spec fn Bank.differs_only_in(self, sensor: Int, before: Bank<T>) -> Bool {
+  @stale_after == before.stale_after
+    and @window == before.window
+    and @histories.size == before.histories.size
+    and every each, history in before.histories {
+      each == sensor
+        or (identical(@histories[each], history) and @services[each] == before.services[each])
+    }
+}
+
+pub fn Bank.take_out(edit self, sensor: Size) {
+  require sensor < @histories.size
+  claim @differs_only_in(sensor, old self) and @services[sensor].is_out
+
+  @histories[sensor].clear()
+  @services[sensor].take_out()
+}
+
+// Returns the time that the sensor's readings have to be dated after.
+pub fn Bank.put_back(edit self, sensor: Size, now: Moment) -> Moment {
+  require sensor < @histories.size
+  claim @differs_only_in(sensor, old self) and not @services[sensor].is_out
+  claim identical(@histories, old @histories)
+
+  @services[sensor].put_back(now)
+}
+
 // The position of the first sensor that's fresh.
 pub fn Bank.in_use(self, now: Moment) -> Size? {
+  claim if result is some(chosen) { not @services[chosen].is_out }
   claim (result is none) == @is_all_stale(now)
   claim if result is some(chosen) {
     @has_fresh_reading(chosen, now)

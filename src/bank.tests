@@ -78,3 +78,41 @@ test "an outage goes by the readings' own times, and not by when they came" {
   expect sensors.record(0, Reading { at: start + late, value: 2 }, start + 64s)
   expect sensors.samples(start + 64s) == expected
 }
+
+test "a sensor that's out of service gives way at once, and comes back with an empty window" {
+  var sensors = two_sensors()
+  sensors.hear(0, 0s, 1)
+  sensors.hear(1, 0s, 20)
+  sensors.take_out(0)
+  sensors.hear(0, 10s, 2)
+  expect sensors.samples(start + 10s) == [20]
+
+  expect sensors.put_back(0, start + 15s) == start + 15s
+  expect sensors.samples(start + 15s) == [20]
+  sensors.hear(0, 20s, 3)
+  expect sensors.samples(start + 20s) == [3]
+}
+
+test "a reading from while a sensor was out doesn't count if it comes late, or comes again" {
+  // The sensor's clock is right or runs fast, and its first answer comes before or after it's back.
+  dirty = Reading { at: start + each(0s, 5s), value: 1 }
+  is_late = each(false, true)
+  var sensors = two_sensors()
+  sensors.take_out(0)
+  if not is_late { expect sensors.record(0, dirty, start) }
+  _ = sensors.put_back(0, start + 1s)
+  if is_late { expect sensors.record(0, dirty, start + 2s, took: 2s) }
+  expect sensors.record(0, dirty, start + 3s)
+  expect sensors.in_use(start + 3s) is none
+
+  sensors.hear(0, 6s, 2)
+  expect sensors.samples(start + 6s) == [2]
+}
+
+test "a sensor that came back isn't silenced when the clocks are set back" {
+  var sensors = two_sensors()
+  sensors.take_out(0)
+  _ = sensors.put_back(0, start + 20s)
+  for step in 0..4 { sensors.hear(0, 9s * step, step) }
+  expect sensors.samples(start + 27s) == [0, 1, 2, 3]
+}

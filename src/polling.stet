@@ -61,8 +61,9 @@ fn Poller.poll(edit self) {
 }
 
 fn Poller.take_reading(self) {
+  asked = Clock.monotonic()
   reading = feed.read(@element, @address)
-  if not Airfield.record(@position, reading, Clock.now()) {
+  if not Airfield.record(@position, reading, Clock.now(), Clock.monotonic() - asked) {
     fail feed.Fault { reason: "its reading is dated {reading.at}" }
   }
 }

@@ -16,22 +16,34 @@ pub data Sensors {
 
 // `sensor` is a position among those of the sample's kind. Returns false if the reading isn't
 // fresh.
-pub fn Sensors.record(edit self, sensor: Size, reading: Reading<Sample>, now: Moment) -> Bool {
+pub fn Sensors.record(
+  edit self,
+  sensor: Size,
+  reading: Reading<Sample>,
+  now: Moment,
+  took: Duration = 0s,
+) -> Bool {
   // The reading goes to its own sensor with its own time, and the other kinds are left alone.
   claim if reading.value is :wind(value) {
-    @wind.is_after_reading(old @wind, sensor, Reading { at: reading.at, value }, now)
+    @wind.is_after_reading(old @wind, sensor, Reading { at: reading.at, value }, now, took)
   } else {
     identical(@wind, old @wind)
   }
 
   claim if reading.value is :visibility(value) {
-    @visibility.is_after_reading(old @visibility, sensor, Reading { at: reading.at, value }, now)
+    @visibility.is_after_reading(
+      old @visibility,
+      sensor,
+      Reading { at: reading.at, value },
+      now,
+      took,
+    )
   } else {
     identical(@visibility, old @visibility)
   }
 
   claim if reading.value is :cloud(value) {
-    @cloud.is_after_reading(old @cloud, sensor, Reading { at: reading.at, value }, now)
+    @cloud.is_after_reading(old @cloud, sensor, Reading { at: reading.at, value }, now, took)
   } else {
     identical(@cloud, old @cloud)
   }
@@ -40,9 +52,9 @@ pub fn Sensors.record(edit self, sensor: Size, reading: Reading<Sample>, now: Mo
 
   at = reading.at
   match reading.value {
-    :wind(value) => @wind.record(sensor, Reading { at, value }, now)
-    :visibility(value) => @visibility.record(sensor, Reading { at, value }, now)
-    :cloud(value) => @cloud.record(sensor, Reading { at, value }, now)
+    :wind(value) => @wind.record(sensor, Reading { at, value }, now, took)
+    :visibility(value) => @visibility.record(sensor, Reading { at, value }, now, took)
+    :cloud(value) => @cloud.record(sensor, Reading { at, value }, now, took)
   }
 }
 
