@@ -34,6 +34,7 @@ shared port Copies = queue.Queue<Ledger> { handle }
 fn copies(take request: queue.Request<Ledger>) -> queue.Response<Ledger> { Copies.handle(request) }
 
 type Keeper {
+  office: Config,
   duty: Desk,
   book: Ledger,
   // This is none at first, since what a killed run wrote may not have reached the disk.
@@ -49,7 +50,7 @@ type Keeper {
 
 // Runs until it's canceled.
 pub fn run(office: Config, disk: Storage, take book: Ledger) {
-  var keeper = Keeper { duty: office.new_desk(), book }
+  var keeper = Keeper { office, duty: office.new_desk(), book }
   pollers = polling.new_pollers(office)
   with Airfield = office.new_sensors(),
       FirstTries = queue.Queue<Element>.new(pollers.size),
@@ -57,6 +58,7 @@ pub fn run(office: Config, disk: Storage, take book: Ledger) {
       Events = queue.Queue<Event>.new(1),
       Parcels = queue.Queue<Bulletin>.new(1),
       Copies = queue.Queue<Ledger>.new(1) {
+    keeper.book.roster.restore(office)
     _ = tasks.all(
       () => {
         // The first bulletin mustn't call a working sensor missing.
@@ -162,6 +164,14 @@ fn Keeper.obey(edit self, command: Command) {
     :amend(number, changes) => @news.push(wording.draft(@book.amend(number, changes)))
     :send(number) => @news.append(@book.release(number).map(sent => wording.issued(sent)))
     :correct(number, changes) => @news.push(wording.issued(@book.correct(number, changes)))
+    :take_out(element, number) => {
+      positions = @book.roster.take_out(@office, element, number)
+      @news.append(positions.map(position => wording.out_of_service(element, position)))
+    }
+    :put_back(element, number) => {
+      positions = @book.roster.put_back(@office, element, number, Clock.now())
+      @news.append(positions.map(position => wording.back_in_service(element, position)))
+    }
     :status => @news.append(@sources.values() + wording.status(@book))
   }
 }

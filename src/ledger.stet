@@ -4,6 +4,7 @@ import json { Json }
 import ./bulletin { Bulletin, Kind, Station }
 import ./groups { Change }
 import ./limits { Limit }
+import ./roster { Roster }
 import ./weather { Weather }
 
 // How long an issued bulletin is kept, so that it can be corrected.
@@ -19,6 +20,7 @@ pub type Ledger {
   pub readonly outbox: List<Bulletin> = [],  // every version that the receiver hasn't answered
   pub readonly last_number: Int = 0,
   pub readonly last_routine: Moment? = none,
+  pub roster: Roster = Roster {},
 }
   // No two bulletins share a number, and they're issued in the order that they were drafted.
   // allow(slow-guard): few drafts are open at once.
@@ -71,6 +73,9 @@ pub table Refusal | message: Str {
   already_issued  | "that bulletin has been issued, so use correct"
   still_a_draft   | "that bulletin is still a draft, so use amend"
   no_change       | "the bulletin says that already"
+  unknown_sensor  | "there's no such sensor"
+  already_out     | "that sensor is already out"
+  already_in      | "that sensor is already in"
 }
 
 pub fn Ledger.new() -> Ledger { Ledger {} }

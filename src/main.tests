@@ -14,6 +14,7 @@ shared type World {
   gust: Int? = none,  // It lasts for one reading.
   metres: Int = 20_000,
   backup_metres: Int = 7000,
+  oktas: Int = 6,
   feet: Int = 2500,
   frozen_at: Moment? = none,
   keys: Set<Text> = Set(),
@@ -58,7 +59,7 @@ World is Peers {
     fields: Text = match request.route {
       ["GET", "wind"] => "\"degrees\": 268, \"knots\": {@read_knots()}"
       ["GET", "visibility"] => "\"metres\": {if is_backup { @backup_metres } else { @metres }}"
-      ["GET", "cloud"] => "\"layers\": [\{\"oktas\": 6, \"feet\": {@feet}\}]"
+      ["GET", "cloud"] => "\"layers\": [\{\"oktas\": {@oktas}, \"feet\": {@feet}\}]"
       ["POST", "bulletins"] => return @receive(request)
       else => return FakeResponse { status: 404 }
     }
@@ -735,5 +736,132 @@ test "a bulletin is tried again unless the answer accepts it or blames the bulle
     expect program.stdout().contains("REJECTED") == is_rejected
     expect program.stdout().contains("delivered bulletin 1") == (status < 300)
     expect since.outgoing_calls("POST").size == if is_rejected or status < 300 { 1 } else { 2 }
+  })
+}
+
+// Sets up a quick office with limits of 800 m and 1500 m, where both sensors read `metres`.
+fn set_up_office(metres: Int, visibility_window: Duration = 1s, amend_time: Duration = 1s) {
+  config = quick_config(1s, visibility_window, amend_time)
+  write_file(
+    "office.json",
+    config.replace(`"gust_knots": [35], `, "").replace("[800]", "[800, 1500]"),
+  )
+  Peers.knots = [8]
+  Peers.oktas = 4
+  set_visibility(metres)
+}
+
+fn set_visibility(metres: Int) {
+  Peers.metres = metres
+  Peers.backup_metres = metres
+}
+
+fn change_config(from: Str, to: Str) {
+  config = read_file("office.json") else panic("the office is set up")
+  expect config.contains(from)
+  write_file("office.json", config.replace(from, to))
+}
+
+fn list_visibility_sensors(sites: [Str]) {
+  quoted = sites.map(site => "\"{peer_address(site)}/visibility\"")
+  listed = ["main", "backup"].map(site => "\"{peer_address(site)}/visibility\"")
+  change_config(listed.join(", "), quoted.join(", "))
+}
+
+// Returns once the first routine bulletin has been delivered.
+fn start_and_settle() -> HostProcess {
+  program = start_keeper()
+  expect says(program, 12s, "delivered bulletin 1")
+  program
+}
+
+test "a dirty sensor that's taken out gives way to its backup, even after the list is reordered" {
+  with_office(() => {
+    set_up_office(20_000, amend_time: 10s)
+    first = start_and_settle()
+    Peers.metres = 400
+    expect says(first, 3s, "SPECI EGXX 010900Z AUTO 27008KT 0400 SCT025=")
+    expect answers(first, "out visibility 1\namend 2 9999", "visibility sensor 1 is out of service")
+    expect not says(first, 20s, "draft 3")
+    expect Peers.received.get((2, 0)) == "SPECI EGXX 010900Z 27008KT 9999 SCT025="
+    first.signal(:kill)
+
+    list_visibility_sensors(["backup", "main"])
+    second = start_keeper()
+    Peers.backup_metres = -1
+    expect says(second, 5s, "visibility is missing")
+    expect not says(second, 10s, "draft")
+  })
+}
+
+test "what a sensor reads while it's cleaned isn't reported once it's back" {
+  with_office(() => {
+    set_up_office(20_000, visibility_window: 30s)
+    program = start_and_settle()
+    expect answers(program, "out visibility 1", "visibility comes from sensor 2")
+    Peers.metres = 50
+    wait(20s)
+    Peers.metres = 20_000
+    wait(2s)
+    seen = program.stdout().size
+    expect answers(program, "in visibility 1", "visibility sensor 1 is back in service")
+    expect not says(program, 40s, "draft 2")
+    expect program.stdout()[seen..].contains("visibility comes from sensor 1")
+  })
+}
+
+test "a sensor that's back doesn't count while it repeats a reading, even after a restart" {
+  (ahead, is_restarted) = (each(0s, 4s), each(false, true))
+  with_office(() => {
+    set_up_office(20_000)
+    change_config(`"2s"`, `"1m"`)
+    first = start_and_settle()
+    expect answers(first, "out visibility 1", "out of service")
+    Peers.metres = 50
+    Peers.frozen_at = Moment.from_ms(scenarios.checkpoint().at) + ahead
+    wait(2s)
+    expect answers(first, "in visibility 1", "back in service")
+    if is_restarted { first.signal(:kill) }
+    program = if is_restarted { start_keeper() } else { first }
+    expect not says(program, 10s, "draft 2")
+
+    Peers.frozen_at = none
+    Peers.metres = 400
+    expect says(program, 3s, "SPECI EGXX 010900Z AUTO 27008KT 0400 SCT025=")
+  })
+}
+
+test "being out is forgotten once the URL is gone, and covers a URL that's listed twice" {
+  with_office(() => {
+    set_up_office(20_000)
+    list_visibility_sensors(["main", "main", "backup"])
+    first = start_and_settle()
+    expect answers(first, "out visibility 2", "visibility comes from sensor 3")
+    expect answers(first, "out visibility 1", "refused")
+    first.signal(:kill)
+
+    for sites in [["backup", "backup"], ["main", "backup"]] {
+      set_up_office(20_000)
+      list_visibility_sensors(sites)
+      program = start_keeper()
+      expect says(program, 1s, "visibility comes from sensor 1")
+      program.signal(:kill)
+    }
+  })
+}
+
+test "each element's sensors go out and come back by themselves" {
+  (element, groups) = each(("wind", "/////KT 0400 SCT025"), ("cloud", "27008KT 0400 //////"))
+  with_office(() => {
+    set_up_office(20_000)
+    program = start_and_settle()
+    expect answers(program, "out {element} 1", "{element} is missing")
+    expect answers(program, "out {element} 1", "refused")
+    set_visibility(400)
+    expect says(program, 3s, "AUTO {groups}=")
+    expect answers(program, "in {element} 1", "{element} sensor 1 is back in service")
+    expect answers(program, "in {element} 1", "refused")
+    set_visibility(20_000)
+    expect says(program, 6s, "SPECI EGXX 010900Z AUTO 27008KT 9999 SCT025=")
   })
 }

@@ -3,16 +3,21 @@ import io
 import tasks
 import ./console
 import ./groups { Change }
+import ./sensors { Element }
 
 pub type Command =
   | amend(number: Int, changes: List<Change>)
   | send(number: Int)
   | correct(number: Int, changes: List<Change>)
+  | take_out(element: Element, number: Int)
+  | put_back(element: Element, number: Int)
   | status
 
 data Mistake { message: Text }
 
-const usage = Mistake { message: "type amend N GROUPS, send N, correct N GROUPS or status" }
+const usage = Mistake {
+  message: "type amend N GROUPS, send N, correct N GROUPS, out ELEMENT N, in ELEMENT N or status",
+}
 
 fn parse(line: Str) -> Command {
   capitals = line.upper_ascii()
@@ -21,12 +26,19 @@ fn parse(line: Str) -> Command {
     ["AMEND", number, _, ..] => :amend(parse_number(number), parse_changes(words[2..]))
     ["SEND", number] => :send(parse_number(number))
     ["CORRECT", number, _, ..] => :correct(parse_number(number), parse_changes(words[2..]))
+    ["OUT", element, number] => :take_out(parse_element(element), parse_number(number))
+    ["IN", element, number] => :put_back(parse_element(element), parse_number(number))
     ["STATUS"] => :status
     else => fail usage
   }
 }
 
 fn parse_number(word: Str) -> Int { word.to_int() else fail usage }
+
+fn parse_element(word: Str) -> Element {
+  Element.from_name(word.lower_ascii())
+    else fail Mistake { message: "{word} isn't wind, visibility or cloud" }
+}
 
 fn parse_changes(words: [Str]) -> List<Change> {
   groups.parse(words) catch bad {
@@ -50,12 +62,18 @@ test "commands are read in either case" {
   expect parse(" amend 3  0800 ") == :amend(3, [:visibility(800)])
   expect parse("CORRECT 2 /////kt") == :correct(2, [:wind(none)])
   expect parse("send 4") == :send(4)
+  expect parse("out Cloud 2") == :take_out(:cloud, 2)
+  expect parse("IN wind 1") == :put_back(:wind, 1)
 }
 
 test "a command with any mistake in it does nothing" {
   expect parse(
     each("amend 3", "amend 0800", "amend 3 0800 fog", "send", "send x", "send 3 0800")
   ) fails _
+}
+
+test "a sensor is named by its element and its number" {
+  expect parse(each("out", "out wind", "out rain 1", "in 1 wind", "in wind 1 2")) fails _
 }
 
 test "no line that's typed can crash the keeper" (word: Text) {

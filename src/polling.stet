@@ -6,7 +6,7 @@ import ./console
 import ./feed
 import ./sensors { Element, Sensors }
 
-pub shared port Airfield = Sensors { record, in_use, weather }
+pub shared port Airfield = Sensors { record, take_out, put_back, in_use, weather }
 
 // Each poller puts its sensor's kind here, once its first try is over.
 pub shared port FirstTries = queue.Queue<Element> { handle }

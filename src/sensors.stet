@@ -58,6 +58,23 @@ pub fn Sensors.record(
   }
 }
 
+pub fn Sensors.take_out(edit self, element: Element, sensor: Size) {
+  match element {
+    :wind => @wind.take_out(sensor)
+    :visibility => @visibility.take_out(sensor)
+    :cloud => @cloud.take_out(sensor)
+  }
+}
+
+// Returns the time that the sensor's readings have to be dated after.
+pub fn Sensors.put_back(edit self, element: Element, sensor: Size, now: Moment) -> Moment {
+  match element {
+    :wind => @wind.put_back(sensor, now)
+    :visibility => @visibility.put_back(sensor, now)
+    :cloud => @cloud.put_back(sensor, now)
+  }
+}
+
 pub fn Sensors.in_use(self, element: Element, now: Moment) -> Size? {
   match element {
     :wind => @wind.in_use(now)

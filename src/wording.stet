@@ -20,6 +20,14 @@ pub fn source(element: Element, in_use: Size?) -> Text {
   "{element} comes from sensor {position + 1}"
 }
 
+pub fn out_of_service(element: Element, position: Size) -> Text {
+  "{element} sensor {position + 1} is out of service"
+}
+
+pub fn back_in_service(element: Element, position: Size) -> Text {
+  "{element} sensor {position + 1} is back in service"
+}
+
 pub fn version(sent: Bulletin) -> Text {
   if sent.correction == 0 { return "bulletin {sent.number}" }
   "correction {sent.correction} to bulletin {sent.number}"

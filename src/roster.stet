@@ -1,0 +1,82 @@
+// Which sensors the observer has taken out of service. They're saved by their URLs, since the
+// config's lists may change between runs.
+import ./config { Config }
+import ./ledger { Refusal }
+import ./polling { Airfield }
+import ./sensors { Element }
+
+pub data Sensor { element: Element, address: Text }
+
+// Once the sensor is back, `until` keeps its readings from before then out of the next run too.
+pub data Absence { sensor: Sensor, until: Moment? = none }
+
+pub data Roster { absences: List<Absence> = [] }
+
+fn Roster.is_out(self, sensor: Sensor) -> Bool { @absences.has(Absence { sensor }) }
+
+fn Roster.note(edit self, take absence: Absence) {
+  @absences.retain(other => other.sensor != absence.sensor)
+  @absences.push(absence)
+}
+
+// `number` counts from 1.
+fn find(office: Config, element: Element, number: Int) -> Sensor {
+  addresses = office.addresses(element)
+  if not (1 <= number <= addresses.size) { fail Refusal.unknown_sensor }
+  Sensor { element, address: "{addresses[number - 1]}" }
+}
+
+// A URL may be listed more than once, or no longer at all.
+fn Sensor.positions(self, office: Config) -> List<Size> {
+  var found = List<Size>()
+  for position, address in office.addresses(@element) {
+    if address == @address { found.push(position) }
+  }
+
+  found
+}
+
+// Brings a new run's sensors into line with what was saved. Call it before any is polled.
+pub fn Roster.restore(edit self, office: Config) {
+  @absences.retain(absence => not absence.sensor.positions(office).is_empty())
+  for absence in @absences {
+    for position in absence.sensor.positions(office) {
+      match absence.until {
+        none => Airfield.take_out(absence.sensor.element, position)
+        some(until) => _ = Airfield.put_back(absence.sensor.element, position, until)
+      }
+    }
+  }
+}
+
+// Returns the positions that have the sensor's URL.
+pub fn Roster.take_out(edit self, office: Config, element: Element, number: Int) -> List<Size> {
+  sensor = find(office, element, number)
+  if @is_out(sensor) { fail Refusal.already_out }
+
+  positions = sensor.positions(office)
+  for position in positions { Airfield.take_out(element, position) }
+  @note(Absence { sensor })
+  positions
+}
+
+// Returns the positions that have the sensor's URL.
+pub fn Roster.put_back(
+  edit self,
+  office: Config,
+  element: Element,
+  number: Int,
+  now: Moment,
+) -> List<Size> {
+  sensor = find(office, element, number)
+  if not @is_out(sensor) { fail Refusal.already_in }
+
+  positions = sensor.positions(office)
+  var until = now
+  for position in positions {
+    until = max(until, Airfield.put_back(element, position, now))
+  }
+
+  @note(Absence { sensor, until })
+  positions
+}
