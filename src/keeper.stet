@@ -172,12 +172,14 @@ fn Keeper.obey(edit self, command: Command) {
       positions = @book.roster.put_back(@office, element, number, Clock.now())
       @news.append(positions.map(position => wording.back_in_service(element, position)))
     }
-    :status => @news.append(@sources.values() + wording.status(@book))
+    :status =>
+      @news.append(@sources.values() + wording.reminders(@office, @book) + wording.status(@book))
   }
 }
 
 fn Keeper.advance(edit self) {
   now = Clock.now()
+  is_first_look = @duty.lookout.last_look is none
   for element in Element.all {
     source = wording.source(element, Airfield.in_use(element, now))
     if @sources.get(element) != source { @news.push(source) }
@@ -188,6 +190,9 @@ fn Keeper.advance(edit self) {
   for draft in progress.withdrawn { @news.push(wording.withdrawn(draft)) }
   for sent in progress.issued { @news.push(wording.issued(sent)) }
   if progress.drafted is some(draft) { @news.push(wording.draft(draft)) }
+  if is_first_look or progress.drafted?.bulletin.kind == :routine {
+    @news.append(wording.reminders(@office, @book))
+  }
 }
 
 // One save is under way at a time, and the next takes in all that has changed meanwhile.

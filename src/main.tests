@@ -788,6 +788,7 @@ test "a dirty sensor that's taken out gives way to its backup, even after the li
 
     list_visibility_sensors(["backup", "main"])
     second = start_keeper()
+    expect says(second, 1s, "visibility sensor 2 is out of service")
     Peers.backup_metres = -1
     expect says(second, 5s, "visibility is missing")
     expect not says(second, 10s, "draft")
@@ -863,5 +864,39 @@ test "each element's sensors go out and come back by themselves" {
     expect answers(program, "in {element} 1", "refused")
     set_visibility(20_000)
     expect says(program, 6s, "SPECI EGXX 010900Z AUTO 27008KT 9999 SCT025=")
+  })
+}
+
+// What the program has said since it had printed `seen` bytes, without the times.
+fn lines_since(program: HostProcess, seen: Size) -> List<Text> {
+  program.stdout()[seen..].lines().map(line => "{line[21..]}")
+}
+
+fn reminders_since(program: HostProcess, seen: Size) -> List<Text> {
+  lines_since(program, seen)
+    .filter(line => line.contains("out of service") or line.contains("held at"))
+}
+
+test "the sensors that are out are named at each start, with each routine draft and by status" {
+  expected: List<Text> = [
+    "wind sensor 1 is out of service",
+    "visibility sensor 2 is out of service",
+  ]
+  with_office(() => {
+    set_up_office(20_000)
+    first = start_and_settle()
+    for command in ["out visibility 2", "out cloud 1", "out wind 1", "in cloud 1"] {
+      expect answers(first, command, "service")
+    }
+
+    first.signal(:kill)
+    second = start_keeper()
+    Peers.metres = 400
+    expect says(second, 5s, "delivered bulletin 2")
+    expect reminders_since(second, 0) == expected
+    expect answers(second, "status", "waiting for delivery")
+    expect reminders_since(second, 0) == expected + expected
+    expect says(second, 30m, "METAR")
+    expect reminders_since(second, 0) == expected + expected + expected
   })
 }

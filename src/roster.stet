@@ -14,6 +14,16 @@ pub data Roster { absences: List<Absence> = [] }
 
 fn Roster.is_out(self, sensor: Sensor) -> Bool { @absences.has(Absence { sensor }) }
 
+// The positions of this element's sensors that are out of service.
+pub fn Roster.out_of_service(self, office: Config, element: Element) -> List<Size> {
+  var found = List<Size>()
+  for position, address in office.addresses(element) {
+    if @is_out(Sensor { element, address: "{address}" }) { found.push(position) }
+  }
+
+  found
+}
+
 fn Roster.note(edit self, take absence: Absence) {
   @absences.retain(other => other.sensor != absence.sensor)
   @absences.push(absence)

@@ -1,6 +1,7 @@
 // How drafts, bulletins and sensors are shown to the observer.
 import time
 import ./bulletin { Bulletin }
+import ./config { Config }
 import ./courier { Answer }
 import ./ledger { Draft, Ledger }
 import ./sensors { Element }
@@ -38,6 +39,13 @@ pub fn answered(sent: Bulletin, answer: Answer) -> Text {
     :accepted => "delivered {version(sent)}"
     :rejected(status) => "REJECTED with status {status}, and won't be sent again: {version(sent)}"
   }
+}
+
+// What the observer has asked for, and might forget.
+pub fn reminders(office: Config, book: Ledger) -> List<Text> {
+  Element.all.flat_map(element => {
+    book.roster.out_of_service(office, element).map(position => out_of_service(element, position))
+  })
 }
 
 pub fn status(book: Ledger) -> List<Text> {
