@@ -21,6 +21,7 @@ pub data Config {
   routine_offset: NanoDuration = NanoDuration.of(0s),
   amend_time: Span = NanoDuration.of(2m),
   improvement_time: Span = NanoDuration.of(10m),
+  longest_hold: Span = NanoDuration.of(2h),
   poll_every: Span = NanoDuration.of(10s),
   stale_after: Span = NanoDuration.of(1m),
 }
@@ -115,6 +116,7 @@ pub fn Config.new_desk(self) -> Desk {
     and result.routine.offset == @routine_offset.duration()
   claim result.lookout.improvement_time == @improvement_time.duration()
   claim result.station == @station and result.amend_time == @amend_time.duration()
+  claim result.longest_hold == @longest_hold.duration()
 
   thresholds = @limits.wind_knots.map(value => Limit { measure: :wind_knots, value })
     + @limits.gust_knots.map(value => Limit { measure: :gust_knots, value })
@@ -125,6 +127,7 @@ pub fn Config.new_desk(self) -> Desk {
     station: @station,
     routine: Schedule { period: @routine_every.duration(), offset: @routine_offset.duration() },
     amend_time: @amend_time.duration(),
+    longest_hold: @longest_hold.duration(),
     lookout: Lookout.new(thresholds, @improvement_time.duration()),
   }
 }

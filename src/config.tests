@@ -21,7 +21,7 @@ test "the defaults are those in the README" {
   expect duty.routine == Schedule { period: 30m, offset: 0s } and duty.amend_time == 2m
   expect duty.lookout.watches.is_empty() and duty.lookout.improvement_time == 10m
   expect office.poll_every.duration() == 10s and office.stale_after.duration() == 1m
-  expect office.wind.window.duration() == 2m
+  expect office.wind.window.duration() == 2m and duty.longest_hold == 2h
 }
 
 // The range is small, so that means, peaks and limits often fall close together.

@@ -5,7 +5,13 @@ import ./limits { Limit, Lookout }
 import ./schedule { Schedule }
 import ./weather { Weather }
 
-pub data Desk { station: Station, routine: Schedule, amend_time: Duration, lookout: Lookout }
+pub data Desk {
+  station: Station,
+  routine: Schedule,
+  amend_time: Duration,
+  longest_hold: Duration,
+  lookout: Lookout,
+}
 
 pub data Progress { withdrawn: List<Draft>, issued: List<Bulletin>, drafted: Draft? }
 
@@ -58,6 +64,7 @@ pub spec fn is_only_report(draft: Draft, limit: Limit, book: Ledger, current: We
 
 pub fn Desk.advance(edit self, edit book: Ledger, current: Weather, now: Moment) -> Progress {
   claim @station == old @station and @routine == old @routine and @amend_time == old @amend_time
+  claim @longest_hold == old @longest_hold
 
   // A routine bulletin is drafted exactly when one is due.
   claim (result.drafted?.bulletin.kind == :routine) == @routine.is_due(old book.last_routine, now)

@@ -19,6 +19,7 @@ fn Office.new(visibility: Str) -> Office {
     station: "EGXX",
     routine: Schedule { period: 30m, offset: 0s },
     amend_time: 2m,
+    longest_hold: 2h,
     lookout: Lookout.new(thresholds, 10m),
   }
 
@@ -154,6 +155,7 @@ fn quick_desk() -> Desk {
     station: "EGXX",
     routine: Schedule { period: 2m, offset: 0s },
     amend_time: 40s,
+    longest_hold: 2h,
     lookout: Lookout.new(fog_and_cloud, 10s),
   }
 }

@@ -900,3 +900,22 @@ test "the sensors that are out are named at each start, with each routine draft 
     expect reminders_since(second, 0) == expected + expected + expected
   })
 }
+
+test "longest_hold is from 1s to 24h" {
+  // A config that's accepted gets as far as the damaged ledger.
+  (longest, exit_code, message) = each(
+    ("0s", 2, "longest_hold"),
+    ("1441m", 2, "longest_hold"),
+    ("soon", 2, "longest_hold"),
+    ("1s", 1, "ledger"),
+    ("24h", 1, "ledger"),
+  )
+
+  with_office(() => {
+    change_config(`"EGXX"`, "\"EGXX\", \"longest_hold\": \"{longest}\"")
+    write_file("data/ledger.json", `{`)
+    outcome = run_command("office.json data")
+    expect Int(outcome.exit_code) == exit_code and outcome.stdout.is_empty()
+    expect outcome.stderr.contains(message)
+  })
+}
