@@ -3,6 +3,7 @@
 import json { Json }
 import ./bulletin { Bulletin, Kind, Station }
 import ./groups { Change }
+import ./holds { Holds }
 import ./limits { Limit }
 import ./roster { Roster }
 import ./weather { Weather }
@@ -21,6 +22,7 @@ pub type Ledger {
   pub readonly last_number: Int = 0,
   pub readonly last_routine: Moment? = none,
   pub roster: Roster = Roster {},
+  pub holds: Holds = Holds.new(),
 }
   // No two bulletins share a number, and they're issued in the order that they were drafted.
   // allow(slow-guard): few drafts are open at once.
@@ -76,6 +78,7 @@ pub table Refusal | message: Str {
   unknown_sensor  | "there's no such sensor"
   already_out     | "that sensor is already out"
   already_in      | "that sensor is already in"
+  not_held        | "that element isn't held"
 }
 
 pub fn Ledger.new() -> Ledger { Ledger {} }
