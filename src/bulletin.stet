@@ -22,6 +22,7 @@ pub data Bulletin {
   observed_at: Moment,
   weather: Weather,
   is_reviewed: Bool = false,  // whether the observer has amended, sent or corrected it
+  is_held: Bool = false,      // whether it was drafted with a held value
 }
 
 pub fn Bulletin.text(self) -> Text {
@@ -31,7 +32,7 @@ pub fn Bulletin.text(self) -> Text {
   var line = "{@kind.code}"
   if @correction > 0 { line.add(" COR") }
   line.add(" {@station} {day.zero_pad(2)}{clock.hour.zero_pad(2)}{clock.minute.zero_pad(2)}Z")
-  if not @is_reviewed { line.add(" AUTO") }
+  if not @is_reviewed and not @is_held { line.add(" AUTO") }
   line.add(" {groups.encode(@weather)}")
   if @correction > 0 { line.add(" RMK COR{@correction}") }
   line + "="
@@ -47,6 +48,7 @@ test "the text says who made a bulletin, and which correction it is" {
   }
 
   expect original.text() == "SPECI EGXX 010905Z AUTO /////KT 0800 //////="
+  expect Bulletin { ..original, is_held: true }.text() == "SPECI EGXX 010905Z /////KT 0800 //////="
   expect Bulletin { ..original, correction: 2, is_reviewed: true }.text()
     == "SPECI COR EGXX 010905Z /////KT 0800 ////// RMK COR2="
 }

@@ -1,6 +1,8 @@
 // Decides what to draft, withdraw and issue, given the weather and the time.
 import ./bulletin { Bulletin, Kind, Station }
-import ./ledger { Draft, Ledger }
+import ./groups { Change }
+import ./holds { Ending, Hold }
+import ./ledger { Draft, Ledger, Refusal }
 import ./limits { Limit, Lookout }
 import ./schedule { Schedule }
 import ./weather { Weather }
@@ -60,6 +62,41 @@ pub spec fn is_only_report(draft: Draft, limit: Limit, book: Ledger, current: We
         is_false_good_news(other, current)
       }
     }
+}
+
+// Holds each of the values for `span`, or else none of them.
+pub fn Desk.hold(
+  self,
+  edit book: Ledger,
+  values: [Change],
+  span: Duration,
+  measured: Weather,
+  now: Moment,
+) -> List<Hold> {
+  if not (1s <= span <= @longest_hold) { fail Refusal.bad_span }
+  if values.any(value => value is :wind(none) | :visibility(none) | :sky(none)) {
+    fail Refusal.missing_value
+  }
+
+  watched = @lookout.limits()
+  var placed = List<Hold>()
+  for value in values {
+    placed.push(book.holds.place(value, span, watched, measured, now))
+  }
+
+  placed
+}
+
+// Takes one look at what the sensors show. The holds that it doesn't end stand in for them.
+pub fn Desk.observe(
+  edit self,
+  edit book: Ledger,
+  measured: Weather,
+  now: Moment,
+) -> (List<Ending>, Progress) {
+  ended = book.holds.review(@lookout.limits(), measured, now)
+  current = book.holds.cover(measured)
+  (ended, @advance(edit book, current, now))
 }
 
 pub fn Desk.advance(edit self, edit book: Ledger, current: Weather, now: Moment) -> Progress {

@@ -31,7 +31,7 @@ fn Office.new(visibility: Str) -> Office {
 
 fn Office.see(edit self, visibility: Str, span: Duration) {
   for _ in 0..span / 10s {
-    progress = @duty.advance(edit @book, weather_of(visibility), @now)
+    progress = @duty.observe(edit @book, weather_of(visibility), @now).1
     @withdrawn.extend(progress.withdrawn.map(draft => draft.bulletin.number))
     if progress.drafted is some(draft) {
       @drafted.push("{(@now - nine_o_clock) / 1m} {draft.bulletin.kind.code} {visibility}")
@@ -142,6 +142,45 @@ test "after a correction for the worse, the sensors' better value has to last th
   _ = office.book.correct(1, changes("0400"))
   office.see("9999", 12m)
   expect office.drafted == ["25 SPECI 9999"]
+}
+
+fn Office.hold(edit self, span: Duration, held: Str, measured: Str) {
+  _ = @duty.hold(edit @book, changes(held), span, weather_of(measured), @now)
+}
+
+fn Office.texts(self) -> List<Text> { @book.outbox[1..].map(sent => sent.text()) }
+
+test "held fog is drafted at once, and the sensors' clear air is timed from the hold's end" {
+  var office = Office("9999")
+  office.hold(5m, "0300", "9999")
+  office.see("9999", 20m)
+  expect office.texts()
+    == ["SPECI EGXX 010905Z /////KT 0300 //////=", "SPECI EGXX 010920Z AUTO /////KT 9999 //////="]
+}
+
+test "held good news has to last, and is withdrawn if the hold ends while it waits" {
+  var office = Office("0400")
+  office.hold(11m, "9999", "0400")
+  office.see("0400", 20m)
+  expect office.drafted == ["15 SPECI 0400"] and office.withdrawn == [2]
+  expect office.texts().is_empty()
+}
+
+test "held fog withdraws the sensors' good news, and changes no other draft" {
+  var office = Office("1000")
+  office.see("9999", 11m)
+  office.hold(1h, "0300", "9999")
+  office.see("9999", 1m)
+  office.hold(1h, "0200", "9999")
+  office.see("9999", 5m)
+  expect office.withdrawn == [2] and office.texts() == ["SPECI EGXX 010916Z /////KT 0300 //////="]
+}
+
+test "a hold that's refused holds nothing" {
+  var office = Office("9999")
+  expect office.hold(each(0s, 2h + 1s), "0300", "9999") fails :bad_span
+  expect office.hold(1m, each("0300 //////", "/////KT 0300", "////"), "9999") fails :missing_value
+  expect office.book.holds.all.is_empty()
 }
 
 const fog_and_cloud = [

@@ -11,8 +11,8 @@ import ./weather { Weather }
 // How long an issued bulletin is kept, so that it can be corrected.
 const kept_for = 24h
 
-// `measured` is what the sensors showed, whatever the observer has made of it since. If a special
-// was drafted for improvements alone, `cleared` has their limits.
+// `measured` is what the sensors showed, or what was held in their place, whatever the observer has
+// made of it since. If a special was drafted for improvements alone, `cleared` has their limits.
 pub data Draft { bulletin: Bulletin, measured: Weather, due: Moment, cleared: List<Limit> = [] }
 
 pub type Ledger {
@@ -79,6 +79,8 @@ pub table Refusal | message: Str {
   already_out     | "that sensor is already out"
   already_in      | "that sensor is already in"
   not_held        | "that element isn't held"
+  bad_span        | "a hold lasts from 1s up to the config's longest_hold"
+  missing_value   | "a missing value can't be held"
 }
 
 pub fn Ledger.new() -> Ledger { Ledger {} }
@@ -109,7 +111,14 @@ pub fn Ledger.draft(
   @last_number += 1
   if kind is :routine { @last_routine = now }
   drafted = Draft {
-    bulletin: Bulletin { station, number: @last_number, kind, observed_at: now, weather: measured },
+    bulletin: Bulletin {
+      station,
+      number: @last_number,
+      kind,
+      observed_at: now,
+      weather: measured,
+      is_held: not @holds.all.is_empty(),
+    },
     measured,
     due,
     cleared,

@@ -66,6 +66,12 @@ test "everything in a ledger survives being saved" {
   book.settle(book.release(1)[0])
   _ = book.correct(1, changes("VRB15G28KT NCD"))
   _ = book.amend(2, changes("27015KT //// FEW003 BKN005"))
+  fog = Limit { measure: :visibility_metres, value: 800 }
+  for value in changes("00000KT 9999 NCD") {
+    _ = book.holds.place(value, 5m, [fog], weather_of("0400"), nine_o_clock + 1us)
+  }
+
+  _ = book.draft("EGXX", :special, weather_of("9999"), nine_o_clock + 2m, nine_o_clock + 4m)
   expect json.decode_saved<Ledger>(json.encode(book)) == book
 }
 

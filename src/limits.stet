@@ -95,6 +95,8 @@ pub fn Lookout.new(limits: [Limit], improvement_time: Duration) -> Lookout {
   Lookout { watches: limits.map(limit => Watch { limit }), improvement_time }
 }
 
+pub fn Lookout.limits(self) -> List<Limit> { @watches.map(watch => watch.limit) }
+
 pub spec fn Lookout.has_just_looked(self, now: Moment) -> Bool {
   @last_look is some(last) and 0s <= now - last <= 30s
 }
