@@ -8,10 +8,16 @@ const calm = "00000KT"
 const clear_sky = "NCD"
 
 pub fn encode(reported: Weather) -> Text {
-  wind = reported.wind.map(known => encode_wind(known)) else missing_wind
-  visibility = reported.visibility.map(metres => metres.zero_pad(4)) else missing_visibility
-  sky = reported.sky.map(known => encode_sky(known)) else missing_sky
-  "{wind} {visibility} {sky}"
+  parts: List<Change> = [:wind(reported.wind), :visibility(reported.visibility), :sky(reported.sky)]
+  parts.map(each => encode_part(each)).join(" ")
+}
+
+pub fn encode_part(value: Change) -> Text {
+  match value {
+    :wind(wind) => wind.map(known => encode_wind(known)) else missing_wind
+    :visibility(visibility) => visibility.map(metres => metres.zero_pad(4)) else missing_visibility
+    :sky(sky) => sky.map(known => encode_sky(known)) else missing_sky
+  }
 }
 
 fn encode_wind(wind: Wind) -> Text {

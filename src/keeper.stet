@@ -172,6 +172,12 @@ fn Keeper.obey(edit self, command: Command) {
       positions = @book.roster.put_back(@office, element, number, Clock.now())
       @news.append(positions.map(position => wording.back_in_service(element, position)))
     }
+    :hold(span, values) => {
+      now = Clock.now()
+      placed = @duty.hold(edit @book, values, span, Airfield.weather(now), now)
+      @news.append(placed.map(hold => wording.held(hold)))
+    }
+    :release(element) => @news.push(wording.no_longer_held(@book.holds.release(element)))
     :status =>
       @news.append(@sources.values() + wording.reminders(@office, @book) + wording.status(@book))
   }
@@ -186,7 +192,8 @@ fn Keeper.advance(edit self) {
     @sources[element] = source
   }
 
-  progress = @duty.advance(edit @book, Airfield.weather(now), now)
+  (ended, progress) = @duty.observe(edit @book, Airfield.weather(now), now)
+  for ending in ended { @news.push(wording.no_longer_held(ending)) }
   for draft in progress.withdrawn { @news.push(wording.withdrawn(draft)) }
   for sent in progress.issued { @news.push(wording.issued(sent)) }
   if progress.drafted is some(draft) { @news.push(wording.draft(draft)) }

@@ -919,3 +919,138 @@ test "longest_hold is from 1s to 24h" {
     expect outcome.stderr.contains(message)
   })
 }
+
+test "held fog goes out at once, and lifts on time, even across a kill or a power cut" {
+  mishap = each("none", "kill", "power cut")
+  with_office(() => {
+    set_up_office(20_000)
+    first = start_and_settle()
+    expect answers(first, "hold 10s 0300", "visibility is held at 0300 until 09:00:11\n")
+    expect first.stdout().contains("09:00:01Z draft 2")
+    wait(4s)
+    if mishap == "kill" { first.signal(:kill) }
+    if mishap == "power cut" { scenarios.power_loss() }
+    program = if mishap == "none" { first } else { start_keeper() }
+
+    expect says(program, 12s, "delivered bulletin 3")
+    expect reminders_since(program, 0) == ["visibility is held at 0300 until 09:00:11"]
+    expect program.stdout().contains("09:00:11Z visibility is no longer held: its time is up\n")
+    expect program.stdout().contains("09:00:14Z draft 3")
+    expect Peers.received.values()[1..]
+      == ["SPECI EGXX 010900Z 27008KT 0300 SCT025=", "SPECI EGXX 010900Z AUTO 27008KT 9999 SCT025="]
+  })
+}
+
+test "a hold whose time ran out while the keeper was stopped isn't drafted or repeated" {
+  with_office(() => {
+    set_up_office(20_000)
+    first = start_and_settle()
+    expect answers(first, "hold 20m 5000", "is held at")
+    first.signal(:kill)
+    wait(40m)
+    second = start_keeper()
+    expect says(second, 1s, "METAR EGXX 010940Z AUTO 27008KT 9999 SCT025=")
+    expect second.stdout().contains("its time is up") and reminders_since(second, 0).is_empty()
+  })
+}
+
+test "a hold overrules what the sensors were crossing, and ends when they show worse" {
+  has_cleared = each(false, true)
+  with_office(() => {
+    set_up_office(1200)
+    first = start_and_settle()
+    expect answers(first, "hold 5m 9999", "09:00:01Z visibility is held at 9999")
+    expect says(first, 3s, "09:00:04Z draft 2")
+    expect says(first, 2s, "issued 2: SPECI EGXX 010900Z 27008KT 9999 SCT025=")
+    for metres in [1000, -1, 1000] {
+      set_visibility(metres)
+      wait(5s)
+    }
+
+    first.signal(:kill)
+    second = start_keeper()
+    if has_cleared { set_visibility(20_000) }
+    wait(3s)
+    for program in [first, second] {
+      expect not program.stdout().contains("no longer held")
+        and not program.stdout().contains("draft 3")
+    }
+
+    set_visibility(if has_cleared { 1200 } else { 400 })
+    expect says(second, 2s, "visibility is no longer held: the sensors show worse")
+    expect second.stdout()
+      .ends_with("AUTO 27008KT {if has_cleared { "1200" } else { "0400" }} SCT025=\n")
+  })
+}
+
+test "good news that was held is withdrawn when the hold is released" {
+  with_office(() => {
+    set_up_office(400, amend_time: 10s)
+    program = start_and_settle()
+    expect answers(program, "hold 5m 9999", "is held at 9999")
+    expect says(program, 4s, "SPECI EGXX 010900Z 27008KT 9999 SCT025=")
+    expect answers(program, "release visibility", "visibility is no longer held: released")
+    expect program.stdout().contains("withdrawn 2")
+    wait(20s)
+    expect Peers.received.values() == ["METAR EGXX 010900Z AUTO 27008KT 0400 SCT025="]
+  })
+}
+
+test "routine drafts have what's held, even with no sensor in service, and come with reminders" {
+  out: List<Text> = [1, 2].map(number => "visibility sensor {number} is out of service")
+  visibility: Text = "visibility is held at 5000 until 09:05:11"
+  cloud: Text = "cloud is held at BKN008 until 09:05:11"
+  turns: List<(Str, Str, List<Text>)> = [
+    ("out visibility 1\nout visibility 2", "AUTO 27008KT //// SCT025", out),
+    ("hold 5m 5000 BKN008", "27008KT 5000 BKN008", out + [visibility, cloud]),
+    ("release cloud", "27008KT 5000 SCT025", out + [visibility]),
+    ("release visibility", "AUTO 27008KT //// SCT025", out),
+  ]
+
+  with_office(() => {
+    set_up_office(20_000)
+    change_config(`"EGXX"`, `"EGXX", "routine_every": "10s"`)
+    program = start_and_settle()
+    for index, (commands, groups, reminders) in turns {
+      program.type_text("{commands}\n")
+      wait(1s)
+      seen = program.stdout().size
+      expect says(program, 12s, "issued {index + 2}: METAR EGXX 010900Z {groups}=")
+      expect reminders_since(program, seen) == reminders
+    }
+
+    expect not program.stdout().contains("SPECI")
+  })
+}
+
+test "a command about a sensor or a hold that's refused changes nothing" {
+  with_office(() => {
+    set_up_office(20_000)
+    program = start_and_settle()
+    saved = read_file("data/ledger.json")
+    for command in [
+      "hold 0s 0300",
+      "hold 121m 0300",
+      "hold 10 0300",
+      "hold 10m",
+      "hold 10m ////",
+      "hold 10m 0300 fog",
+      "out visibility 0",
+      "out visibility 3",
+      "out rain 1",
+      "in visibility 1",
+      "release wind",
+      "hold 10m 0300 //////",
+      "hold 9223372036854775807h 0300",
+      "hold 99999999999999999999s 0300",
+      "in wind -9223372036854775808",
+    ] {
+      seen = program.stdout().size
+      expect answers(program, command, "Z refused: ") and lines_since(program, seen).size == 1
+    }
+
+    expect read_file("data/ledger.json") == saved
+    expect answers(program, "HOLD 2H 0300", "visibility is held at 0300 until 11:00:0")
+    expect answers(program, "status", "visibility is held at 0300 until 11:00:0")
+  })
+}

@@ -3,6 +3,8 @@ import time
 import ./bulletin { Bulletin }
 import ./config { Config }
 import ./courier { Answer }
+import ./groups
+import ./holds { Ending, Hold }
 import ./ledger { Draft, Ledger }
 import ./sensors { Element }
 
@@ -29,6 +31,15 @@ pub fn back_in_service(element: Element, position: Size) -> Text {
   "{element} sensor {position + 1} is back in service"
 }
 
+pub fn held(hold: Hold) -> Text {
+  until = time.time_of_day(hold.until.round_down(1s))
+  "{holds.element_of(hold.value)} is held at {groups.encode_part(hold.value)} until {until}"
+}
+
+pub fn no_longer_held(ending: Ending) -> Text {
+  "{ending.element} is no longer held: {ending.reason.message}"
+}
+
 pub fn version(sent: Bulletin) -> Text {
   if sent.correction == 0 { return "bulletin {sent.number}" }
   "correction {sent.correction} to bulletin {sent.number}"
@@ -43,9 +54,11 @@ pub fn answered(sent: Bulletin, answer: Answer) -> Text {
 
 // What the observer has asked for, and might forget.
 pub fn reminders(office: Config, book: Ledger) -> List<Text> {
-  Element.all.flat_map(element => {
+  absent = Element.all.flat_map(element => {
     book.roster.out_of_service(office, element).map(position => out_of_service(element, position))
   })
+
+  absent + book.holds.all.map(hold => held(hold))
 }
 
 pub fn status(book: Ledger) -> List<Text> {
