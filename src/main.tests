@@ -1054,3 +1054,176 @@ test "a command about a sensor or a hold that's refused changes nothing" {
     expect answers(program, "status", "visibility is held at 0300 until 11:00:0")
   })
 }
+
+test "an answer that's on its way as its sensor comes back doesn't count, whatever its date" {
+  with_office(() => {
+    set_up_office(20_000)
+    change_config(`"2s"`, `"1m"`)
+    program = start_and_settle()
+    expect answers(program, "out visibility 1", "out of service")
+    simulate(only: [], () => {
+      set_peer("main", :slow(3s))
+      Peers.metres = 50
+      Peers.frozen_at = Moment.from_ms(scenarios.checkpoint().at) + 5s
+      wait(each(1.5s, 3s, 3.5s))
+      program.type_text("in visibility 1\n")
+      wait(1s)
+    })
+
+    expect says(program, 1s, "back in service") and not says(program, 15s, "draft 2")
+  })
+}
+
+test "a clock that's set back ends a hold, and doesn't silence a sensor that came back" {
+  with_office(() => {
+    set_up_office(20_000)
+    program = start_and_settle()
+    expect answers(program, "out visibility 1\nin visibility 1\nhold 1h 5000", "is held at")
+    scenarios.move_clock(-3s)
+    expect says(program, 2s, "visibility is no longer held: its time is up")
+    wait(5s)
+    Peers.metres = 400
+    expect says(program, 3s, "AUTO 27008KT 0400 SCT025=")
+  })
+}
+
+test "whatever fails, a hold and a sensor out of service that the observer was shown are kept" {
+  with_office(() => {
+    first = simulate(() => {
+      program = start_command("office.json data", piped_input: "out cloud 1\nhold 1h 0300\n")
+      wait(2s)
+      program
+    })
+
+    first.signal(:kill)
+    second = start_keeper()
+    expect says(second, 10s, "visibility comes from")
+    wait(1s)
+
+    // A jump of the clock is among the faults, and that may rightly end the hold.
+    has_ended = (first.stdout() + second.stdout()).contains("no longer held: its time is up")
+    for line in lines_since(first, 0) {
+      if line.contains("NOT SAVED") { break }
+      if line.contains("out of service") or (line.contains("held at") and not has_ended) {
+        expect reminders_since(second, 0).has(line)
+      }
+    }
+  })
+}
+
+type Site = main | backup
+
+table Air | metres: Int {
+  fog     | 400
+  mist    | 1200
+  clear   | 9999
+}
+
+// A sensor that reads none is failing.
+type Action =
+  | read(Site, Air?)
+  | take_out(Site)
+  | put_back(Site)
+  | hold(Air, is_short: Bool)
+  | release
+  | restart_with_first(Site)
+
+type Actions = List<Action> where it.size <= 14
+
+// What the ticket says of visibility, one action at a time. A short hold lasts for three actions.
+type Model {
+  order: List<Site> = [:main, :backup],
+  readings: List<Air?> = [:mist, :clear],
+  is_out: List<Bool> = [false, false],
+  held: Air? = none,
+  actions_left: Int = 0,
+  overruled: List<Int> = [],
+}
+
+fn Model.measured(self) -> Air? {
+  for site in @order {
+    if not @is_out[Int(site)] and @readings[Int(site)] is some(air) { return air }
+  }
+
+  none
+}
+
+fn limits_crossed(air: Air?) -> List<Int> {
+  [800, 1500].filter(limit => air is some(known) and known.metres < limit)
+}
+
+fn Model.act(edit self, action: Action) {
+  match action {
+    :read(site, air) => @readings[Int(site)] = air
+    :take_out(site) => @is_out[Int(site)] = true
+    :put_back(site) => @is_out[Int(site)] = false
+    :hold(air, is_short) => {
+      @held = air
+      @actions_left = if is_short { 3 } else { 99 }
+      @overruled = limits_crossed(@measured())
+    }
+    :release => @held = none
+    :restart_with_first(site) => @order = if site is :main {
+      [:main, :backup]
+    } else {
+      [:backup, :main]
+    }
+  }
+
+  crossed = limits_crossed(@measured())
+  if @measured() is not none { @overruled.retain(limit => crossed.has(limit)) }
+  is_worse =
+    crossed.any(limit => not @overruled.has(limit) and not limits_crossed(@held).has(limit))
+  @actions_left -= 1
+  if is_worse or @actions_left == 0 { @held = none }
+}
+
+fn Model.number(self, site: Site) -> Int {
+  if @order[0] == site { 1 } else { 2 }
+}
+
+fn Model.groups(self) -> Text {
+  if @held is some(air) { return "27008KT {air.metres.zero_pad(4)} SCT025" }
+  "AUTO 27008KT {@measured().map(air => air.metres.zero_pad(4)) else "////"} SCT025"
+}
+
+fn Model.start(self) -> HostProcess {
+  (main_metres, backup_metres) = (Peers.metres, Peers.backup_metres)
+  set_up_office(main_metres)
+  Peers.backup_metres = backup_metres
+  change_config(`"EGXX"`, `"EGXX", "routine_every": "2s"`)
+  list_visibility_sensors(@order.map(site => site.name))
+  start_keeper()
+}
+
+test "whatever the sensors and the observer do, the drafts agree with a model" (actions: Actions) {
+  set_time_limit(120s)
+  with_office(() => {
+    var model = Model {}
+    Peers.metres = 1200
+    Peers.backup_metres = 9999
+    var program = model.start()
+    wait(1s)
+    for action in actions {
+      model.act(action)
+      match action {
+        :read(:main, air) => Peers.metres = air?.metres else -1
+        :read(:backup, air) => Peers.backup_metres = air?.metres else -1
+        :take_out(site) => program.type_text("out visibility {model.number(site)}\n")
+        :put_back(site) => program.type_text("in visibility {model.number(site)}\n")
+        :hold(air, is_short) => {
+          program.type_text("hold {if is_short { "20s" } else { "1h" }} {air.metres.zero_pad(4)}\n")
+        }
+        :release => program.type_text("release visibility\n")
+        :restart_with_first(_) => {
+          program.signal(:kill)
+          program = model.start()
+        }
+      }
+
+      wait(8s)
+      newest = lines_since(program, 0).last_where(line => line.starts_with("draft")) else ""
+      expect newest.ends_with("Z {model.groups()}=")
+    }
+  })
+}
