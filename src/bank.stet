@@ -147,6 +147,7 @@ pub fn Bank.put_back(edit self, sensor: Size, now: Moment) -> Moment {
   require sensor < @histories.size
   claim @differs_only_in(sensor, old self) and not @services[sensor].is_out
   claim identical(@histories, old @histories)
+  claim @services[sensor].is_after_return((old @services)[sensor], now)
 
   @services[sensor].put_back(now)
 }
@@ -185,4 +186,24 @@ pub fn Bank.samples<T: Copy>(self, now: Moment) -> List<T> {
   var from = history.size - 1
   while from > 0 and history[from].at - history[from - 1].at <= @stale_after { from -= 1 }
   history[from..].map(reading => reading.value)
+}
+
+// What a sensor answers while it's out of service stays out of its window once it's back, however
+// its clock is set and whenever it says it again. The program never calls this.
+pub fn answer_is_never_kept<T: Copy>(
+  edit sensors: Bank<T>,
+  sensor: Size,
+  take reading: Reading<T>,
+  answered: Moment,
+  back: Moment,
+  repeated: Moment,
+) {
+  proved require sensor < sensors.histories.size and answered <= back <= repeated
+  proved require reading.at - answered <= 5s
+  claim sensors.histories[sensor].is_empty()
+
+  sensors.take_out(sensor)
+  _ = sensors.record(sensor, reading, answered)
+  _ = sensors.put_back(sensor, back)
+  _ = sensors.record(sensor, reading, repeated)
 }

@@ -1,7 +1,7 @@
 // Decides what to draft, withdraw and issue, given the weather and the time.
 import ./bulletin { Bulletin, Kind, Station }
 import ./groups { Change }
-import ./holds { Ending, Hold }
+import ./holds { Ending, Hold, element_of }
 import ./ledger { Draft, Ledger, Refusal }
 import ./limits { Limit, Lookout }
 import ./schedule { Schedule }
@@ -73,6 +73,33 @@ pub fn Desk.hold(
   measured: Weather,
   now: Moment,
 ) -> List<Hold> {
+  claim succeeds
+    == (1s <= span <= @longest_hold
+      and every value in values { value is not :wind(none) | :visibility(none) | :sky(none) })
+
+  claim if fails { book == old book }
+  claim book.drafts == old book.drafts
+    and book.issued == old book.issued
+    and book.outbox == old book.outbox
+
+  // The given elements get new holds, and the others keep theirs.
+  claim if succeeds {
+    (every value in values { book.holds.has(element_of(value)) })
+      and (every hold in old book.holds.all {
+        book.holds.all.has(hold) or values.any(value => element_of(value) == element_of(hold.value))
+      })
+      and every hold in book.holds.all {
+        if values.any(value => element_of(value) == element_of(hold.value)) {
+          values.has(hold.value)
+            and hold.since == now
+            and hold.until == now + span
+            and hold.overrules_just(@lookout.limits(), measured)
+        } else {
+          (old book.holds.all).has(hold)
+        }
+      }
+  }
+
   if not (1s <= span <= @longest_hold) { fail Refusal.bad_span }
   if values.any(value => value is :wind(none) | :visibility(none) | :sky(none)) {
     fail Refusal.missing_value
@@ -94,6 +121,30 @@ pub fn Desk.observe(
   measured: Weather,
   now: Moment,
 ) -> (List<Ending>, Progress) {
+  claim book.holds.is_after_look(old book.holds, (old @lookout).limits(), measured, now)
+
+  // No hold outlasts its time.
+  claim every hold in book.holds.all { hold.since <= now < hold.until }
+
+  // A draft has the values that are still held, and the sensors' for the rest.
+  claim if result.1.drafted is some(draft) {
+    book.holds.is_covered(measured, draft.bulletin.weather)
+      and draft.bulletin.is_held == not book.holds.all.is_empty()
+      and not draft.bulletin.is_reviewed
+  }
+
+  // Unless a hold was already overruling it, no limit that the sensors cross is left unshown.
+  claim every watch in old @lookout.watches {
+    if watch.limit.is_crossed(measured)
+        and not (any hold in old book.holds.all { hold.overruled.has(watch.limit) }) {
+      if book.drafts.last() is some(draft) {
+        watch.limit.is_crossed(draft.measured) or watch.limit.is_crossed(draft.bulletin.weather)
+      } else {
+        book.issued.last() is some(sent) and watch.limit.is_crossed(sent.weather)
+      }
+    }
+  }
+
   ended = book.holds.review(@lookout.limits(), measured, now)
   current = book.holds.cover(measured)
   (ended, @advance(edit book, current, now))
@@ -102,6 +153,7 @@ pub fn Desk.observe(
 pub fn Desk.advance(edit self, edit book: Ledger, current: Weather, now: Moment) -> Progress {
   claim @station == old @station and @routine == old @routine and @amend_time == old @amend_time
   claim @longest_hold == old @longest_hold
+  claim book.holds == old book.holds
 
   // A routine bulletin is drafted exactly when one is due.
   claim (result.drafted?.bulletin.kind == :routine) == @routine.is_due(old book.last_routine, now)
@@ -114,6 +166,8 @@ pub fn Desk.advance(edit self, edit book: Ledger, current: Weather, now: Moment)
       and draft.bulletin.weather == current
       and draft.measured == current
       and draft.bulletin.observed_at == now
+      and draft.bulletin.is_held == not book.holds.all.is_empty()
+      and not draft.bulletin.is_reviewed
       and draft.due == now + @amend_time
   }
 

@@ -35,13 +35,64 @@ pub table element_of(value: Change) -> Element {
   :sky(_)        => :cloud
 }
 
+pub spec fn part_of(seen: Weather, element: Element) -> Change {
+  match element {
+    :wind => :wind(seen.wind)
+    :visibility => :visibility(seen.visibility)
+    :cloud => :sky(seen.sky)
+  }
+}
+
+pub spec fn Holds.has(self, element: Element) -> Bool {
+  any hold in @all { element_of(hold.value) == element }
+}
+
+// Each value is the one being held, or else the one that the sensors show.
+pub spec fn Holds.is_covered(self, measured: Weather, shown: Weather) -> Bool {
+  (every hold in @all { part_of(shown, element_of(hold.value)) == hold.value })
+    and (@has(:wind) or shown.wind == measured.wind)
+    and (@has(:visibility) or shown.visibility == measured.visibility)
+    and (@has(:cloud) or shown.sky == measured.sky)
+}
+
+// The limit is on this value's element, and the sensors cross it, and the value doesn't.
+pub spec fn hides(value: Change, limit: Limit, measured: Weather) -> Bool {
+  limit.is_crossed(measured) and match value {
+    :wind(wind) =>
+      limit.measure is :wind_knots | :gust_knots and not limit.is_crossed(Weather { wind })
+    :visibility(visibility) =>
+      limit.measure is :visibility_metres and not limit.is_crossed(Weather { visibility })
+    :sky(sky) => limit.measure is :ceiling_feet and not limit.is_crossed(Weather { sky })
+  }
+}
+
+// It overrules all that it would hide of this weather, and nothing else.
+pub spec fn Hold.overrules_just(self, watched: [Limit], measured: Weather) -> Bool {
+  (every limit in @overruled { hides(@value, limit, measured) }) and every limit in watched {
+    if hides(@value, limit, measured) { @overruled.has(limit) }
+  }
+}
+
+pub spec fn Hold.survives(self, watched: [Limit], measured: Weather, now: Moment) -> Bool {
+  @since <= now < @until and every limit in watched {
+    if hides(@value, limit, measured) { @overruled.has(limit) }
+  }
+}
+
 // The weather that's drafted and judged, if this is what the sensors show.
 pub fn Holds.cover(self, measured: Weather) -> Weather {
+  claim @is_covered(measured, result)
+
   groups.apply(@all.map(hold => hold.value), measured)
 }
 
 // The limits that the sensors cross, and that wouldn't be crossed with this value in their place.
 fn hidden_by(value: Change, watched: [Limit], measured: Weather) -> List<Limit> {
+  claim every limit in result { watched.has(limit) and hides(value, limit, measured) }
+  claim every limit in watched {
+    if hides(value, limit, measured) { result.has(limit) }
+  }
+
   covered = groups.apply([value], measured)
   watched.filter(limit => limit.is_crossed(measured) and not limit.is_crossed(covered))
 }
@@ -55,6 +106,10 @@ pub fn Holds.place(
   measured: Weather,
   now: Moment,
 ) -> Hold {
+  claim @all == (old @all).filter(hold => element_of(hold.value) != element_of(value)) + [result]
+  claim result.value == value and result.since == now and result.until == now + span
+  claim result.overrules_just(watched, measured)
+
   overruled = hidden_by(value, watched, measured)
   placed = Hold { value, since: now, until: now + span, overruled }
   @all = @all.filter(hold => element_of(hold.value) != element_of(value)) + [placed]
@@ -62,12 +117,21 @@ pub fn Holds.place(
 }
 
 pub fn Holds.release(edit self, element: Element) -> Ending {
+  claim succeeds == (old self).has(element)
+  claim @all == (old @all).filter(hold => element_of(hold.value) != element)
+
   if not @all.any(hold => element_of(hold.value) == element) { fail Refusal.not_held }
   @all.retain(hold => element_of(hold.value) != element)
   Ending { element, reason: :released }
 }
 
 fn Hold.ending(self, watched: [Limit], measured: Weather, now: Moment) -> Ending? {
+  claim (result is none) == @survives(watched, measured, now)
+  claim if result is some(ended) {
+    ended.element == element_of(@value)
+      and ended.reason == if @since <= now < @until { :sensors_worse } else { :time_up }
+  }
+
   element = element_of(@value)
   if not (@since <= now < @until) { return Ending { element, reason: :time_up } }
 
@@ -76,8 +140,28 @@ fn Hold.ending(self, watched: [Limit], measured: Weather, now: Moment) -> Ending
   Ending { element, reason: :sensors_worse }
 }
 
+// Whether this is what `before` has to become, by one look at the sensors. The holds that survive
+// it keep their values and times, and stop overruling the limits that the sensors are clear of.
+pub spec fn Holds.is_after_look(
+  self,
+  before: Holds,
+  watched: [Limit],
+  measured: Weather,
+  now: Moment,
+) -> Bool {
+  kept = before.all.filter(hold => hold.survives(watched, measured, now))
+  @all.size == kept.size and every at, hold in @all {
+    hold.value == kept[at].value
+      and hold.since == kept[at].since
+      and hold.until == kept[at].until
+      and hold.overruled == kept[at].overruled.filter(limit => not limit.is_clear(measured))
+  }
+}
+
 // Takes one look at the sensors, and returns the holds that it ends.
 pub fn Holds.review(edit self, watched: [Limit], measured: Weather, now: Moment) -> List<Ending> {
+  claim @is_after_look(old self, watched, measured, now)
+
   ended = @all.filter_map(hold => hold.ending(watched, measured, now))
   @all.retain(hold => hold.ending(watched, measured, now) is none)
   for edit hold in @all { hold.overruled.retain(limit => not limit.is_clear(measured)) }

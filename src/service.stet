@@ -47,12 +47,17 @@ pub fn Service.take_out(edit self) {
   @is_out = true
 }
 
+// Whether this is what `before` has to become, when its sensor comes back. Whatever is dated up to
+// then is spoiled too.
+pub spec fn Service.is_after_return(self, before: Service, now: Moment) -> Bool {
+  not @is_out and @back_at == now and every dated: Moment {
+    @is_spoiled(dated, now) == (dated <= now or before.is_spoiled(dated, now))
+  }
+}
+
 // Returns the time that its readings have to be dated after.
 pub fn Service.put_back(edit self, now: Moment) -> Moment {
-  claim not @is_out and @back_at == now and @spoiled_until == result
-  claim every dated: Moment {
-    @is_spoiled(dated, now) == (dated <= now or (old self).is_spoiled(dated, now))
-  }
+  claim @is_after_return(old self, now) and @spoiled_until == result
 
   until = max(@cutoff(now) else now, now)
   self = Service { back_at: now, spoiled_until: until }
