@@ -22,7 +22,11 @@ It prints each draft with its number, and the observer types:
 | `amend 1 8000 SCT020` | changes a draft, which still goes out at the same time |
 | `send 1` | issues a draft now, after any earlier ones |
 | `correct 1 27015G28KT` | issues the bulletin's next numbered correction |
-| `status` | shows the sensors in use, the last bulletin, the drafts and the backlog |
+| `out visibility 1` | takes that sensor out of service, so the next one is used, or the value is missing |
+| `in visibility 1` | brings it back, with an empty window |
+| `hold 20m 0300 BKN002` | holds those values in place of the sensors', for a whole number of `s`, `m` or `h` |
+| `release visibility` | ends that element's hold |
+| `status` | shows the sensors in use, what's out or held, the last bulletin, the drafts and the backlog |
 
 Values are METAR groups: wind (`27015KT`, `VRB02KT`, `00000KT`), visibility in metres (`0800`) and
 cloud (`FEW003 BKN005`, or `NCD` for none). `/////KT`, `////` and `//////` mark each one missing.
@@ -30,6 +34,14 @@ cloud (`FEW003 BKN005`, or `NCD` for none). `/////KT`, `////` and `//////` mark 
 If the weather relapses while a special waits with nothing but an improvement, and the observer hasn't
 amended it, the console says `withdrawn 2: the improvement didn't hold`. The receiver never gets that
 number, and the commands refuse it.
+
+`wind`, `visibility` and `cloud` are each held separately. A held value is drafted and judged as a
+sensor's would be, but its bulletin doesn't say AUTO. The hold ends when its time is up, when it's
+released, or when the sensors show worse: they cross a limit that the held value doesn't, and that they
+weren't crossing when it was typed, or have been clear of since.
+
+Holds and sensors out of service survive a restart, and the console repeats them at each start and with
+each routine draft. Such a sensor is known by its URL, which is saved in the folder.
 
 ## The config
 [demo/office.json](demo/office.json) is an example, with short times.
@@ -43,6 +55,7 @@ number, and the commands refuse it.
 | `routine_every`, `routine_offset` | the schedule, in UTC: `30m` and `20m` mean :20 and :50 | `30m`, `0s` |
 | `amend_time` | how long a draft waits for the observer | `2m` |
 | `improvement_time` | how long an improvement has to last | `10m` |
+| `longest_hold` | the most time that `hold` accepts, from `1s` to `24h` | `2h` |
 | `poll_every`, `stale_after` | the pause between readings, and the age at which one is stale | `10s`, `1m` |
 
 A sensor answers a GET with its latest reading, and the time that it took it:
@@ -61,7 +74,7 @@ is retried without end, and later bulletins wait behind it. Withdrawn drafts lea
 ## What's proved, and what's tested
 Proved, of the functions that decide, for any weather and time that they're given:
 - **The config.** The limits that are watched are exactly the config's, and its schedule, windows and
-  times to amend, improve and go stale are the ones used.
+  times to amend, improve, hold and go stale are the ones used.
 - **The schedule.** A routine bulletin is drafted if there has been none, or if a scheduled time has
   come since the last one. There's no other, unless the clock is set back by more than a period.
 - **Drafts.** A draft has the weather of its drafting. None stays once the keeper has seen its time
@@ -83,10 +96,18 @@ Proved, of the functions that decide, for any weather and time that they're give
   the sensors, the last bulletin and the drafts that haven't relapsed don't show. A withdrawn draft isn't
   issued, the others are unchanged, and its improvements are timed afresh.
 - **Sensors.** A reading is accepted exactly when it's fresh, and joins its own sensor's window and no
-  other. It stays there for the window's length, unless the clock is set back or the sensor gives another
-  for the same moment. A measured value is missing exactly when none of its sensors is fresh. Otherwise
-  it's the first fresh one's mean wind speed and gust, rounded median visibility or median ceiling, from
-  just the readings since that sensor's last gap of more than `stale_after`.
+  other, unless it's from while that sensor was out of service. It stays there for the window's length,
+  unless the clock is set back, or the sensor is taken out or gives another for the same moment. A
+  measured value is missing exactly when none of its sensors is fresh. Otherwise it's the first fresh
+  one's mean wind speed and gust, rounded median visibility or median ceiling, from just the readings
+  since that sensor's last gap of more than `stale_after`.
+- **Out of service.** Such a sensor has no readings, and is never the one in use. A fresh reading that it
+  gives meanwhile isn't kept, even if it arrives or is repeated after the sensor is back.
+- **Holds.** One is refused exactly for a bad time or a missing value, and replaces just its own element's.
+  A drafted value is the one being held, or else the measured one. A look ends a hold exactly when it's
+  outside its time, or the sensors cross a limit that neither the value crosses nor the hold overrules. It
+  overrules only limits that they were crossing when it was typed, each until a look is clear of it. After
+  any look, every other limit that they cross has been put in the newest draft, or else the last bulletin.
 - **The observer.** Any draft can be amended or sent, and any bulletin that's still kept can be
   corrected to say something else. Amending and correcting change the given groups of that bulletin
   and no others, and amending doesn't extend its time. Sending issues the drafts up to that one, as
@@ -101,12 +122,15 @@ The proofs stop at those functions. These are only tested:
   hands bulletins over to be delivered and retried
 - that a failing or hung disk holds up no draft, and that the observer is warned of what isn't saved
 - reading the config, the sensors' replies and the commands
+- that `out` and `in` reach the sensor that they name, and that they and the holds survive a restart
+- what the console says of holds and of sensors out of service
 - the wind's direction, the bulletin's text, and what the saved file holds, and so that the text shows
   each gust that counts, and that a draft can still be withdrawn after a restart
 
 The whole program is run in simulation across each kind of limit, and with failing sensors, a failing
-receiver, kills, power cuts and a bad disk. The built one is run with a week's backlog and a console
-that nobody reads. The config's ranges and the saved bulletins' numbering are checked at each start.
-That an answer is for the first bulletin in the outbox is checked each time.
+receiver, kills, power cuts and a bad disk. Its drafts are compared with a model's, over generated runs
+of visibility readings, holds, sensors going out and in, and restarts. The built one is run with a week's
+backlog and a console that nobody reads. The config's ranges and the saved bulletins' numbering are
+checked at each start. That an answer is for the first bulletin in the outbox is checked each time.
 
 [NOTES.md](NOTES.md) has the open questions and the finer rules.
