@@ -102,7 +102,8 @@ Proved, of the functions that decide, for any weather and time that they're give
   one's mean wind speed and gust, rounded median visibility or median ceiling, from just the readings
   since that sensor's last gap of more than `stale_after`.
 - **Out of service.** Such a sensor has no readings, and is never the one in use. A fresh reading that it
-  gives meanwhile isn't kept, even if it arrives or is repeated after the sensor is back.
+  gives meanwhile isn't kept, even if it arrives or is repeated after the sensor is back, unless the
+  clock is set back in between.
 - **Holds.** One is refused exactly for a bad time or a missing value, and replaces just its own element's.
   A drafted value is the one being held, or else the measured one. A look ends a hold exactly when it's
   outside its time, or the sensors cross a limit that neither the value crosses nor the hold overrules. It
