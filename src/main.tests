@@ -3,6 +3,7 @@ import server/scenarios {
   FakeResponse, HostProcess, PeerRequest, Peers, becomes_true, consistently, peer_address,
   read_file, run_command, set_disk_fault, set_peer, start_command, wait, write_file,
 }
+import sim
 import ./limits { Measure }
 
 with scenarios, Peers = World {}
@@ -1062,6 +1063,8 @@ test "an answer that's on its way as its sensor comes back doesn't count, whatev
     program = start_and_settle()
     expect answers(program, "out visibility 1", "out of service")
     simulate(only: [], () => {
+      // Otherwise the simulator may hold up the save for seconds, and the console's answer with it.
+      sim.set_max_delay(10ms)
       set_peer("main", :slow(3s))
       Peers.metres = 50
       Peers.frozen_at = Moment.from_ms(scenarios.checkpoint().at) + 5s
