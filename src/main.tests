@@ -698,10 +698,9 @@ test "an amendment that races the fog either keeps the good news or is refused" 
       program.type_text("amend 2 8000\n")
     })
 
-    wait(3s)
+    wait(15s)
     is_refused = program.stdout().contains("refused")
     expect program.stdout().contains("withdrawn 2") == is_refused
-    wait(12s)
     expect Peers.received.values()[1..]
       == if is_refused {
         []
