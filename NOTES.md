@@ -1,9 +1,11 @@
 # Notes
 
 ## Open questions
-- **Does a reading count if it was taken before `in`, but first answered after it?** Taken as no, since it
-  may be from the cleaning. So a sensor whose clock is slow comes back later by that much, which is at
-  most `stale_after`. The alternative is to count it, and risk a special from that one reading.
+- **May the lowest layers push out a ceiling that's past a limit?** The ticket on `most_cloud_layers` says
+  to report the lowest, but `FEW001 FEW002 SCT003 BKN004` would then show no ceiling under a limit of 500 ft,
+  against rule 2. Taken as no: that ceiling takes the last place, giving `FEW001 FEW002 BKN004`. A ceiling
+  that crosses no limit is left out like any other layer, as the ticket says, so a bulletin can show no
+  ceiling under an overcast sky. The alternative is to keep the ceiling always.
 
 ## Rules that must always hold
 1. A routine bulletin is drafted at each scheduled time, and no draft waits for the observer beyond
@@ -23,6 +25,9 @@
    unreported because of it.
 10. Nothing that a sensor answers while it's out of service ever reaches a bulletin.
 11. A hold never hides a limit that the sensors have newly crossed.
+12. Cloud from a sensor is never drafted with more than `most_cloud_layers` layers, and each of them is
+    one that the sensor gave.
+13. Cloud that the observer typed goes out whole.
 
 ## Other rules
 - Limits are judged on the summaries as a bulletin would report them, about once a second. So a
@@ -32,6 +37,11 @@
   is judged on its gust, or on its mean if it has none. A change of direction alone drafts nothing.
 - Visibility is the median, rounded down to 50 m below 800, to 100 m below 5000 and to 1 km above.
   Cloud is the reading with the median ceiling (5 oktas or more). A tie goes to the worse.
+- A new draft has the sensor's lowest layers, in their usual order. Among those of one reported height,
+  more cover is kept first (OVC, BKN, SCT, FEW, whatever the oktas), and then the first that was listed.
+  Holding the wind or the visibility doesn't stop the cloud from being shortened.
+- Cloud is shortened only as it's drafted. So a waiting draft or an issued bulletin keeps its layers after
+  a restart with a lower `most_cloud_layers`, even if its wind or visibility is then amended or corrected.
 - A visibility of 9999 means 10 km or more, and is below no limit. So a higher limit acts as 10 km.
 - A reading is ignored if it's out of range (such as over 300 kt), more than 5 s in the future, or
   takes more than 5 s to come. The main sensor is used again as soon as it's fresh. A fresh reading
@@ -40,7 +50,8 @@
   own times. Only those after it are summarized, even if that's one. A late reading can close the gap.
 - A sensor that's out of service is still polled, and its failures are still told. Once it's back, a
   reading is ignored if it was asked for or dated before then, or is no newer than one that it gave while
-  it was out. A URL that's listed twice for one element is one sensor, and goes out and in as one.
+  it was out. So one whose clock is slow comes back later by that much.
+- A URL that's listed twice for one element is one sensor, and goes out and in as one.
 - A held value takes the sensors' place in all of the rules below. So it can withdraw good news, and a
   held worsening that the observer has amended out of a waiting draft waits for that one to be issued.
 - For a hold, the sensors show what a bulletin would report without it. So one that's typed while the
