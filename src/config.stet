@@ -9,6 +9,7 @@ import ./desk { Desk }
 import ./limits { Limit, Lookout }
 import ./schedule { Schedule }
 import ./sensors { Element, Sensors }
+import ./weather { LayerCount }
 
 pub data Config {
   station: Station,
@@ -17,6 +18,7 @@ pub data Config {
   visibility: Instrument,
   cloud: Instrument,
   limits: Thresholds,
+  most_cloud_layers: LayerCount = 3,
   routine_every: Span = NanoDuration.of(30m),
   routine_offset: NanoDuration = NanoDuration.of(0s),
   amend_time: Span = NanoDuration.of(2m),
@@ -117,6 +119,7 @@ pub fn Config.new_desk(self) -> Desk {
   claim result.lookout.improvement_time == @improvement_time.duration()
   claim result.station == @station and result.amend_time == @amend_time.duration()
   claim result.longest_hold == @longest_hold.duration()
+  claim result.most_cloud_layers == @most_cloud_layers
 
   thresholds = @limits.wind_knots.map(value => Limit { measure: :wind_knots, value })
     + @limits.gust_knots.map(value => Limit { measure: :gust_knots, value })
@@ -128,6 +131,7 @@ pub fn Config.new_desk(self) -> Desk {
     routine: Schedule { period: @routine_every.duration(), offset: @routine_offset.duration() },
     amend_time: @amend_time.duration(),
     longest_hold: @longest_hold.duration(),
+    most_cloud_layers: @most_cloud_layers,
     lookout: Lookout.new(thresholds, @improvement_time.duration()),
   }
 }

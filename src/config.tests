@@ -22,6 +22,7 @@ test "the defaults are those in the README" {
   expect duty.lookout.watches.is_empty() and duty.lookout.improvement_time == 10m
   expect office.poll_every.duration() == 10s and office.stale_after.duration() == 1m
   expect office.wind.window.duration() == 2m and duty.longest_hold == 2h
+  expect duty.most_cloud_layers == 3
 }
 
 // The range is small, so that means, peaks and limits often fall close together.

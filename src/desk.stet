@@ -5,13 +5,14 @@ import ./holds { Ending, Hold, element_of }
 import ./ledger { Draft, Ledger, Refusal }
 import ./limits { Limit, Lookout }
 import ./schedule { Schedule }
-import ./weather { Weather }
+import ./weather { LayerCount, Weather }
 
 pub data Desk {
   station: Station,
   routine: Schedule,
   amend_time: Duration,
   longest_hold: Duration,
+  most_cloud_layers: LayerCount,
   lookout: Lookout,
 }
 

@@ -20,6 +20,7 @@ fn Office.new(visibility: Str) -> Office {
     routine: Schedule { period: 30m, offset: 0s },
     amend_time: 2m,
     longest_hold: 2h,
+    most_cloud_layers: 3,
     lookout: Lookout.new(thresholds, 10m),
   }
 
@@ -195,6 +196,7 @@ fn quick_desk() -> Desk {
     routine: Schedule { period: 2m, offset: 0s },
     amend_time: 40s,
     longest_hold: 2h,
+    most_cloud_layers: 3,
     lookout: Lookout.new(fog_and_cloud, 10s),
   }
 }

@@ -1229,3 +1229,17 @@ test "whatever the sensors and the observer do, the drafts agree with a model" (
     }
   })
 }
+
+test "most_cloud_layers is a whole number from 1 to 6" {
+  most = each("1", "6", "0", "7", `"three"`, "-1", "2.5", `"3"`, "null", "true", "1e99")
+  with_office(() => {
+    change_config(`"EGXX"`, "\"EGXX\", \"most_cloud_layers\": {most}")
+    write_file("data/ledger.json", `{`)
+    outcome = run_command("office.json data")
+
+    // A config that's accepted gets as far as the damaged ledger.
+    (exit_code, message) = if most is "1" | "6" { (1, "ledger") } else { (2, "most_cloud_layers") }
+    expect Int(outcome.exit_code) == exit_code and outcome.stdout.is_empty()
+    expect outcome.stderr.contains(message)
+  })
+}

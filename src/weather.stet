@@ -7,6 +7,7 @@ pub type Knots = Int where 0 <= it <= 999
 pub type Bearing = Int where 10 <= it <= 360 and it % 10 == 0
 pub type Metres = Int where 0 <= it <= 9999
 pub type HundredsOfFeet = Int where 0 <= it <= 999
+pub type LayerCount = Int where 1 <= it <= 6, "must be from 1 to 6"
 
 // A calm or variable wind has no direction.
 pub data Wind { direction: Bearing?, knots: Knots, gust: Knots? = none }
