@@ -1,7 +1,8 @@
 // Decides what to draft, withdraw and issue, given the weather and the time.
 import ./bulletin { Bulletin, Kind, Station }
 import ./groups { Change }
-import ./holds { Ending, Hold, element_of }
+import ./holds { Ending, Hold, Holds, element_of }
+import ./layers
 import ./ledger { Draft, Ledger, Refusal }
 import ./limits { Limit, Lookout }
 import ./schedule { Schedule }
@@ -270,8 +271,16 @@ pub fn Desk.advance(edit self, edit book: Ledger, current: Weather, now: Moment)
 
   is_good_news = kind is :special and not @lookout.has_worsened(reported, current, put_to_observer)
   cleared = if is_good_news { @lookout.cleared(now) } else { [] }
-  drafted = book.draft(@station, kind, current, now, now + @amend_time, cleared)
+  shown = @to_report(current, book.holds)
+  drafted = book.draft(@station, kind, shown, now, now + @amend_time, cleared)
   Progress { withdrawn, issued, drafted }
+}
+
+// Cloud from a sensor is shortened, and cloud that's held isn't.
+fn Desk.to_report(self, current: Weather, held: Holds) -> Weather {
+  sky = current.sky else return current
+  if held.all.any(hold => hold.value is :sky(_)) { return current }
+  Weather { ..current, sky: layers.shorten(sky, @most_cloud_layers, @lookout.limits()) }
 }
 
 // Good news can be the only report of a worsening, if the observer took that out of the bulletin

@@ -11,7 +11,7 @@ import ./weather { Weather }
 // How long an issued bulletin is kept, so that it can be corrected.
 const kept_for = 24h
 
-// `measured` is what the sensors showed, or what was held in their place, whatever the observer has
+// `measured` is the weather as drafted, from the sensors or a hold, whatever the observer has
 // made of it since. If a special was drafted for improvements alone, `cleared` has their limits.
 pub data Draft { bulletin: Bulletin, measured: Weather, due: Moment, cleared: List<Limit> = [] }
 

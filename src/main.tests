@@ -17,6 +17,7 @@ shared type World {
   backup_metres: Int = 7000,
   oktas: Int = 6,
   feet: Int = 2500,
+  layers: List<(Int, Int)>? = none,  // oktas and feet, in place of that one layer
   frozen_at: Moment? = none,
   keys: Set<Text> = Set(),
   received: Map<(Int, Int), Text> = Map(),
@@ -54,13 +55,18 @@ fn World.read_knots(edit self) -> Int {
   @gust.take() else next
 }
 
+fn World.read_layers(self) -> Text {
+  layers = @layers else [(@oktas, @feet)]
+  layers.map(((oktas, feet)) => "\{\"oktas\": {oktas}, \"feet\": {feet}\}").join(", ")
+}
+
 World is Peers {
   fn respond(edit self, request: PeerRequest) -> FakeResponse {
     is_backup = request.peer == "backup"
     fields: Text = match request.route {
       ["GET", "wind"] => "\"degrees\": 268, \"knots\": {@read_knots()}"
       ["GET", "visibility"] => "\"metres\": {if is_backup { @backup_metres } else { @metres }}"
-      ["GET", "cloud"] => "\"layers\": [\{\"oktas\": {@oktas}, \"feet\": {@feet}\}]"
+      ["GET", "cloud"] => "\"layers\": [{@read_layers()}]"
       ["POST", "bulletins"] => return @receive(request)
       else => return FakeResponse { status: 404 }
     }
@@ -1241,5 +1247,146 @@ test "most_cloud_layers is a whole number from 1 to 6" {
     (exit_code, message) = if most is "1" | "6" { (1, "ledger") } else { (2, "most_cloud_layers") }
     expect Int(outcome.exit_code) == exit_code and outcome.stdout.is_empty()
     expect outcome.stderr.contains(message)
+  })
+}
+
+const five_layers = [(8, 8000), (1, 300), (6, 1200), (3, 700), (7, 2500)]
+
+// Sets up a quick office under this sky, with a routine bulletin each minute.
+fn set_up_cloud(layers: [(Int, Int)], most: Int? = none, ceiling_feet: [Int] = []) {
+  set_up_office(20_000, amend_time: 10s)
+  Peers.layers = layers.list()
+  change_config(`"EGXX"`, `"EGXX", "routine_every": "1m"`)
+  change_config("[800, 1500]", "[800, 1500], \"ceiling_feet\": {ceiling_feet}")
+  if most is some(count) {
+    change_config(`"EGXX"`, "\"EGXX\", \"most_cloud_layers\": {count}")
+  }
+}
+
+test "a bulletin has the sensor's lowest layers" {
+  tied = [(1, 500), (2, 1000), (2, 2000), (4, 2050)]
+  (layers, most, cloud): (List<(Int, Int)>, Int?, Str) = each(
+    (five_layers.list(), none, "FEW003 SCT007 BKN012"),
+    (five_layers.list(), 2, "FEW003 SCT007"),
+    (five_layers.list(), 4, "FEW003 SCT007 BKN012 BKN025"),
+    (five_layers.list(), 5, "FEW003 SCT007 BKN012 BKN025 OVC080"),
+    (five_layers.list(), 6, "FEW003 SCT007 BKN012 BKN025 OVC080"),
+    (tied.list(), none, "FEW005 FEW010 SCT020"),
+    (tied.list(), 1, "FEW005"),
+    ([], 1, "NCD"),
+  )
+
+  with_office(() => {
+    set_up_cloud(layers, most)
+    _program = start_and_settle()
+    expect Peers.received.values() == ["METAR EGXX 010900Z AUTO 27008KT 9999 {cloud}="]
+  })
+}
+
+test "a bulletin and its correction keep their layers after a restart with a lower number" {
+  with_office(() => {
+    set_up_cloud(five_layers, 5)
+    start_and_settle().signal(:kill)
+    set_up_cloud(five_layers, 3)
+    program = start_keeper()
+    expect not says(program, 5s, "draft")
+    expect answers(program, "correct 1 8000", "delivered correction 1")
+    expect says(program, 1m, "draft 2")
+    expect answers(program, "hold 1h FEW004 SCT008 BKN012 OVC030", "is held at")
+    expect says(program, 75s, "delivered bulletin 3")
+    expect Peers.received.values()[1..] == [
+      "METAR COR EGXX 010900Z 27008KT 8000 FEW003 SCT007 BKN012 BKN025 OVC080 RMK COR1=",
+      "METAR EGXX 010901Z AUTO 27008KT 9999 FEW003 SCT007 BKN012=",
+      "METAR EGXX 010902Z 27008KT 9999 FEW004 SCT008 BKN012 OVC030=",
+    ]
+  })
+}
+
+test "a waiting draft keeps its layers after a restart with a lower number, and an amendment" {
+  with_office(() => {
+    set_up_cloud(five_layers, 4)
+    first = start_keeper()
+    expect says(first, 2s, "draft 1")
+    first.signal(:kill)
+    set_up_cloud(five_layers, 1)
+    second = start_keeper()
+    expect answers(second, "amend 1 28010KT", "draft 1")
+    expect not says(second, 15s, "draft 2")
+    expect Peers.received.values()
+      == ["METAR EGXX 010900Z 28010KT 9999 FEW003 SCT007 BKN012 BKN025="]
+  })
+}
+
+test "cloud that the observer types goes out whole" {
+  command = each("amend 1", "send 1\ncorrect 1", "hold 1h")
+  typed = "FEW001 FEW002 SCT003 SCT004 BKN005 BKN006 OVC007"
+  with_office(() => {
+    set_up_cloud(five_layers, 1)
+    program = start_keeper()
+    expect says(program, 2s, "draft 1") and answers(program, "{command} {typed}", typed)
+    expect becomes_true(75s, () => Peers.received.values().any(text => text.contains(typed)))
+  })
+}
+
+test "the sensor's cloud is shortened while something else is held" {
+  with_office(() => {
+    set_up_cloud(five_layers)
+    expect answers(start_and_settle(), "hold 1h 0300", "Z 27008KT 0300 FEW003 SCT007 BKN012=")
+  })
+}
+
+fn thin_layers_under(ceiling_feet: Int) -> List<(Int, Int)> {
+  [(1, 100), (2, 200), (3, 300), (6, ceiling_feet)]
+}
+
+test "a ceiling above the lowest layers gets one special as it crosses a limit, and one as it clears" {
+  with_office(() => {
+    set_up_cloud(thin_layers_under(2500), ceiling_feet: [500, 1000])
+    _program = start_and_settle()
+    for feet in [900, 400, 2500] {
+      Peers.layers = thin_layers_under(feet)
+      wait(16s)
+    }
+
+    expect Peers.received.values() == [
+      "METAR EGXX 010900Z AUTO 27008KT 9999 FEW001 FEW002 SCT003=",
+      "SPECI EGXX 010900Z AUTO 27008KT 9999 FEW001 FEW002 BKN009=",
+      "SPECI EGXX 010900Z AUTO 27008KT 9999 FEW001 FEW002 BKN004=",
+      "SPECI EGXX 010900Z AUTO 27008KT 9999 FEW001 FEW002 SCT003=",
+    ]
+  })
+}
+
+test "a ceiling above the lowest layers ends a hold as it crosses a limit" {
+  with_office(() => {
+    set_up_cloud(thin_layers_under(2500), ceiling_feet: [500])
+    program = start_and_settle()
+    expect answers(program, "hold 1h NCD", "is held at")
+    Peers.layers = thin_layers_under(400)
+    expect says(program, 3s, "cloud is no longer held: the sensors show worse")
+    expect program.stdout().ends_with("AUTO 27008KT 9999 FEW001 FEW002 BKN004=\n")
+  })
+}
+
+test "a ceiling that a waiting draft left out is drafted at once under a new limit" {
+  with_office(() => {
+    set_up_cloud(thin_layers_under(400))
+    first = start_keeper()
+    expect says(first, 2s, "FEW001 FEW002 SCT003=")
+    first.signal(:kill)
+    set_up_cloud(thin_layers_under(400), ceiling_feet: [500])
+    expect says(start_keeper(), 1s, "SPECI EGXX 010900Z AUTO 27008KT 9999 FEW001 FEW002 BKN004=")
+  })
+}
+
+test "a ceiling above the lowest layers withdraws good news, even once its limit is gone" {
+  with_office(() => {
+    set_up_cloud(thin_layers_under(400), ceiling_feet: [500])
+    first = start_and_settle()
+    Peers.layers = thin_layers_under(2500)
+    expect says(first, 6s, "draft 2")
+    first.signal(:kill)
+    set_up_cloud(thin_layers_under(400))
+    expect says(start_keeper(), 1s, "withdrawn 2")
   })
 }

@@ -12,6 +12,7 @@ pub type LayerCount = Int where 1 <= it <= 6, "must be from 1 to 6"
 // A calm or variable wind has no direction.
 pub data Wind { direction: Bearing?, knots: Knots, gust: Knots? = none }
 
+// From the least cover to the most.
 pub table Cover | code: Str | is_ceiling: Bool {
   few           | "FEW"     | false
   scattered     | "SCT"     | false
