@@ -66,6 +66,18 @@ pub spec fn is_only_report(draft: Draft, limit: Limit, book: Ledger, current: We
     }
 }
 
+// `shown` is the current weather, with the cloud shortened unless it's held.
+pub spec fn Desk.is_report_of(self, current: Weather, held: Holds, shown: Weather) -> Bool {
+  shown.wind == current.wind
+    and shown.visibility == current.visibility
+    and if current.sky is some(sky) and not held.has(:cloud) {
+      shown.sky is some(short)
+        and layers.is_shortened(sky, short, @most_cloud_layers, @lookout.limits())
+    } else {
+      shown.sky == current.sky
+    }
+}
+
 // Holds each of the values for `span`, or else none of them.
 pub fn Desk.hold(
   self,
@@ -130,7 +142,7 @@ pub fn Desk.observe(
 
   // A draft has the values that are still held, and the sensors' for the rest.
   claim if result.1.drafted is some(draft) {
-    book.holds.is_covered(measured, draft.bulletin.weather)
+    @is_report_of(book.holds.cover(measured), book.holds, draft.bulletin.weather)
       and draft.bulletin.is_held == not book.holds.all.is_empty()
       and not draft.bulletin.is_reviewed
   }
@@ -154,7 +166,7 @@ pub fn Desk.observe(
 
 pub fn Desk.advance(edit self, edit book: Ledger, current: Weather, now: Moment) -> Progress {
   claim @station == old @station and @routine == old @routine and @amend_time == old @amend_time
-  claim @longest_hold == old @longest_hold
+  claim @longest_hold == old @longest_hold and @most_cloud_layers == old @most_cloud_layers
   claim book.holds == old book.holds
 
   // A routine bulletin is drafted exactly when one is due.
@@ -165,8 +177,8 @@ pub fn Desk.advance(edit self, edit book: Ledger, current: Weather, now: Moment)
   // A new draft has the current weather, and no other stays past its time.
   claim if result.drafted is some(draft) {
     book.drafts.last() == draft
-      and draft.bulletin.weather == current
-      and draft.measured == current
+      and @is_report_of(current, book.holds, draft.bulletin.weather)
+      and draft.measured == draft.bulletin.weather
       and draft.bulletin.observed_at == now
       and draft.bulletin.is_held == not book.holds.all.is_empty()
       and not draft.bulletin.is_reviewed
@@ -174,6 +186,13 @@ pub fn Desk.advance(edit self, edit book: Ledger, current: Weather, now: Moment)
   }
 
   claim every draft in book.drafts { now < draft.due or draft == result.drafted }
+
+  // However short its cloud, a new draft is past just the limits that the weather is.
+  claim if result.drafted is some(draft) {
+    every watch in @lookout.watches {
+      watch.limit.is_crossed(draft.bulletin.weather) == watch.limit.is_crossed(current)
+    }
+  }
 
   // A draft remembers the improvements that have lasted, unless it has another reason to go out.
   claim if result.drafted is some(draft) {
@@ -278,6 +297,11 @@ pub fn Desk.advance(edit self, edit book: Ledger, current: Weather, now: Moment)
 
 // Cloud from a sensor is shortened, and cloud that's held isn't.
 fn Desk.to_report(self, current: Weather, held: Holds) -> Weather {
+  claim @is_report_of(current, held, result)
+  claim every watch in @lookout.watches {
+    watch.limit.is_crossed(result) == watch.limit.is_crossed(current)
+  }
+
   sky = current.sky else return current
   if held.all.any(hold => hold.value is :sky(_)) { return current }
   Weather { ..current, sky: layers.shorten(sky, @most_cloud_layers, @lookout.limits()) }

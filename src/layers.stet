@@ -2,12 +2,51 @@
 import ./limits { Limit }
 import ./weather { Layer, LayerCount, Sky, Weather }
 
+// No layer that's missing from `kept` is lower than this one, or as low and with more cover.
+pub spec fn is_among_lowest(layer: Layer, kept: [Layer], given: [Layer]) -> Bool {
+  every other in given {
+    kept.has(other)
+      or layer.base < other.base
+      or (layer.base == other.base and Int(layer.cover) >= Int(other.cover))
+  }
+}
+
+pub spec fn is_past_a_limit(layer: Layer, watched: [Limit]) -> Bool {
+  layer.cover is :broken | :overcast and any limit in watched {
+    limit.measure is :ceiling_feet and layer.base * 100 < limit.value
+  }
+}
+
+// `short` has as many of the sky's layers as fit. They're the lowest, except that the last may be a
+// ceiling that's past a limit.
+pub spec fn is_shortened(sky: Sky, short: Sky, most: Int, watched: [Limit]) -> Bool {
+  if sky.layers.size <= most { return short == sky }
+  short.layers.size == most and every at, layer in short.layers {
+    sky.layers.has(layer)
+      and (is_among_lowest(layer, short.layers, sky.layers)
+        or (at == most - 1 and is_past_a_limit(layer, watched)))
+  }
+}
+
 // The lowest `most` layers. If those would hide a ceiling that's past a limit, it takes the last
 // place, or else a worsening would go unreported.
 pub fn shorten(sky: Sky, most: LayerCount, watched: [Limit]) -> Sky {
+  claim is_shortened(sky, result, most, watched)
+
+  // No pilot is told that the sky is clear of a limit that it's past, or the other way around.
+  claim every limit in watched {
+    limit.is_crossed(Weather { sky: result }) == limit.is_crossed(Weather { sky })
+  }
+
+  if sky.layers.size <= most { return sky }
   short = Sky { layers: lowest(sky.layers, most) }
   if not hides_a_limit(Weather { sky: short }, Weather { sky }, watched) { return short }
   ceiling = lowest(sky.layers.filter(layer => layer.cover.is_ceiling), 1)
+  prove ceiling.size == 1 and ceiling[0].cover.is_ceiling
+  prove every layer in sky.layers {
+    if layer.cover.is_ceiling { ceiling[0].base <= layer.base }
+  }
+
   Sky { layers: lowest(sky.layers, most - 1) + ceiling }
 }
 
@@ -17,6 +56,9 @@ fn hides_a_limit(shown: Weather, actual: Weather, watched: [Limit]) -> Bool {
 
 // The layers stay in the order that they were given.
 fn lowest(layers: [Layer], count: Size) -> List<Layer> {
+  claim result.size == min(count, layers.size)
+  claim every layer in result { layers.has(layer) and is_among_lowest(layer, result, layers) }
+
   ranked = layers.sorted_indexes((one, other) => outranks(one, other))
   ranked.first_items(count).sorted().map(at => layers[at])
 }
