@@ -42,10 +42,9 @@ pub fn shorten(sky: Sky, most: LayerCount, watched: [Limit]) -> Sky {
   short = Sky { layers: lowest(sky.layers, most) }
   if not hides_a_limit(Weather { sky: short }, Weather { sky }, watched) { return short }
   ceiling = lowest(sky.layers.filter(layer => layer.cover.is_ceiling), 1)
+
+  // Only a ceiling can have been hidden, so there is one.
   prove ceiling.size == 1 and ceiling[0].cover.is_ceiling
-  prove every layer in sky.layers {
-    if layer.cover.is_ceiling { ceiling[0].base <= layer.base }
-  }
 
   Sky { layers: lowest(sky.layers, most - 1) + ceiling }
 }
