@@ -31,6 +31,10 @@ It prints each draft with its number, and the observer types:
 Values are METAR groups: wind (`27015KT`, `VRB02KT`, `00000KT`), visibility in metres (`0800`) and
 cloud (`FEW003 BKN005`, or `NCD` for none). `/////KT`, `////` and `//////` mark each one missing.
 
+A draft has just the lowest `most_cloud_layers` of a sensor's layers, and at one height those with more
+cover. If that would leave out a ceiling that's below one of the `ceiling_feet` limits, the ceiling takes
+the last place. Cloud that the observer types is never shortened.
+
 If the weather relapses while a special waits with nothing but an improvement, and the observer hasn't
 amended it, the console says `withdrawn 2: the improvement didn't hold`. The receiver never gets that
 number, and the commands refuse it.
@@ -52,6 +56,7 @@ each routine draft. Such a sensor is known by its URL, which is saved in the fol
 | `deliver_to` | the receiver's URL | |
 | `wind`, `visibility`, `cloud` | `sensors`, the URLs of the main one and then its backups, and the summary's `window` | a `window` of `2m` |
 | `limits` | lists of `wind_knots` and `gust_knots`, crossed at or above, and of `visibility_metres` and `ceiling_feet`, crossed below | each list is empty |
+| `most_cloud_layers` | the most layers that are drafted from a sensor, from 1 to 6 | 3 |
 | `routine_every`, `routine_offset` | the schedule, in UTC: `30m` and `20m` mean :20 and :50 | `30m`, `0s` |
 | `amend_time` | how long a draft waits for the observer | `2m` |
 | `improvement_time` | how long an improvement has to last | `10m` |
@@ -73,12 +78,17 @@ is retried without end, and later bulletins wait behind it. Withdrawn drafts lea
 
 ## What's proved, and what's tested
 Proved, of the functions that decide, for any weather and time that they're given:
-- **The config.** The limits that are watched are exactly the config's, and its schedule, windows and
-  times to amend, improve, hold and go stale are the ones used.
+- **The config.** The limits that are watched are exactly the config's, and its schedule, windows,
+  number of cloud layers and times to amend, improve, hold and go stale are the ones used.
 - **The schedule.** A routine bulletin is drafted if there has been none, or if a scheduled time has
   come since the last one. There's no other, unless the clock is set back by more than a period.
-- **Drafts.** A draft has the weather of its drafting. None stays once the keeper has seen its time
-  pass, and none goes out by itself sooner, unless a later one is due or the clock is set back.
+- **Drafts.** A draft has the weather of its drafting, with a sensor's cloud shortened. None stays once
+  the keeper has seen its time pass, and none goes out by itself sooner, unless a later one is due or
+  the clock is set back.
+- **Cloud layers.** A sky that's held, or has no more than `most_cloud_layers`, is drafted whole. Any
+  other is drafted with exactly that many, and each is one that the sensor gave. None is kept over a lower
+  layer that's missing from the draft, or one as low with more cover, except that the last may be a
+  ceiling that's past a limit. The draft is past exactly the limits that the whole sky is.
 - **Limits.** Wind and gusts cross a limit by reaching it, and visibility and ceiling by falling below
   it. A measured wind is past a gust limit exactly when its peak reaches it. 9999 is below no limit,
   and a missing value is neither past a limit nor clear of it.
@@ -105,7 +115,7 @@ Proved, of the functions that decide, for any weather and time that they're give
   gives meanwhile isn't kept, even if it arrives or is repeated after the sensor is back, unless the
   clock is set back in between.
 - **Holds.** One is refused exactly for a bad time or a missing value, and replaces just its own element's.
-  A drafted value is the one being held, or else the measured one. A look ends a hold exactly when it's
+  A draft is made from the held value, or else the measured one. A look ends a hold exactly when it's
   outside its time, or the sensors cross a limit that neither the value crosses nor the hold overrules. It
   overrules only limits that they were crossing when it was typed, each until a look is clear of it. After
   any look, every other limit that they cross has been put in the newest draft, or else the last bulletin.
@@ -124,6 +134,8 @@ The proofs stop at those functions. These are only tested:
 - that a failing or hung disk holds up no draft, and that the observer is warned of what isn't saved
 - reading the config, the sensors' replies and the commands
 - that `out` and `in` reach the sensor that they name, and that they and the holds survive a restart
+- that shortened cloud keeps its order and repeats no layer, how identical layers are treated, and that a
+  ceiling displaces a lower layer only when a limit would otherwise be hidden
 - what the console says of holds and of sensors out of service
 - the wind's direction, the bulletin's text, and what the saved file holds, and so that the text shows
   each gust that counts, and that a draft can still be withdrawn after a restart
