@@ -77,18 +77,24 @@ is retried without end, and later bulletins wait behind it. Withdrawn drafts lea
      "text": "METAR COR EGXX 010900Z 27012KT 8000 BKN025 RMK COR2="}
 
 ## What's proved, and what's tested
+The keeper takes a *look* at the weather about once a second. A reading is *fresh* if it's no older than
+`stale_after`, and is dated at most 5 s ahead.
+
+The proofs start from readings that are already rounded: wind to the nearest knot, and cloud down to
+100 ft. So the mean wind can be a knot off: 23.6 kt and 24.6 kt make 25 kt.
+
 Proved, of the functions that decide, for any weather and time that they're given:
 - **The config.** The limits that are watched are exactly the config's, and its schedule, windows,
   number of cloud layers and times to amend, improve, hold and go stale are the ones used.
 - **The schedule.** A routine bulletin is drafted if there has been none, or if a scheduled time has
   come since the last one. There's no other, unless the clock is set back by more than a period.
-- **Drafts.** A draft has the weather of its drafting, with a sensor's cloud shortened. None stays once
-  the keeper has seen its time pass, and none goes out by itself sooner, unless a later one is due or
+- **Drafts.** A draft has the weather of its drafting, with a sensor's cloud shortened. It stops waiting
+  at the first look after its time is up. It doesn't go out by itself sooner, unless a later one is due or
   the clock is set back.
 - **Cloud layers.** A sky that's held, or has no more than `most_cloud_layers`, is drafted whole. Any
-  other is drafted with exactly that many, and each is one that the sensor gave. None is kept over a lower
-  layer that's missing from the draft, or one as low with more cover, except that the last may be a
-  ceiling that's past a limit. The draft is past exactly the limits that the whole sky is.
+  other is drafted with exactly that many of the sensor's layers: the lowest, and at one height those with
+  more cover. The last may instead be a ceiling that's past a limit. The draft is past exactly the limits
+  that the whole sky is, but it may leave out a ceiling that's past none.
 - **Limits.** Wind and gusts cross a limit by reaching it, and visibility and ceiling by falling below
   it. A measured wind is past a gust limit exactly when its peak reaches it. 9999 is below no limit,
   and a missing value is neither past a limit nor clear of it.
@@ -97,28 +103,27 @@ Proved, of the functions that decide, for any weather and time that they're give
   bulletin issued or, while drafts wait, against the newest as it's been amended. A worsening that
   the observer has amended out of that draft doesn't count until the draft is issued.
 - **Improvements.** One is timed from the first look that's clear of the limit. A relapse, a missing
-  value, a step back of the clock or a gap of over 30 s starts that again. It has lasted once the set
-  time has passed for every limit that its measure has cleared. That's proved of each look, and
-  src/improvement.stet proves it of a whole run of looks from an issued bulletin to the next draft.
-- **Withdrawals.** A special with no worsening behind it records just the limits whose improvement has
-  lasted, and any other draft records none. A draft is withdrawn exactly when it's unamended and one of
-  those limits is crossed again, even if its time is up. The exception is one that's past a limit which
-  the sensors, the last bulletin and the drafts that haven't relapsed don't show. A withdrawn draft isn't
-  issued, the others are unchanged, and its improvements are timed afresh.
-- **Sensors.** A reading is accepted exactly when it's fresh, and joins its own sensor's window and no
-  other, unless it's from while that sensor was out of service. It stays there for the window's length,
-  unless the clock is set back, or the sensor is taken out or gives another for the same moment. A
-  measured value is missing exactly when none of its sensors is fresh. Otherwise it's the first fresh
-  one's mean wind speed and gust, rounded median visibility or median ceiling, from just the readings
-  since that sensor's last gap of more than `stale_after`.
-- **Out of service.** Such a sensor has no readings, and is never the one in use. A fresh reading that it
-  gives meanwhile isn't kept, even if it arrives or is repeated after the sensor is back, unless the
-  clock is set back in between.
+  value, a step back of the clock or over 30 s between looks starts that again. It has lasted once the set
+  time has passed for every limit that its measure has cleared. A bulletin that's drafted for another
+  reason shows the improvement even if it hasn't lasted.
+- **Withdrawals.** Only a special that was drafted for improvements alone is ever withdrawn. That happens
+  when it's unamended and one of their limits is crossed again, even if its time is up. The exception is
+  one that's the only report of a worsening, which is kept. A withdrawn draft isn't issued, and its
+  improvements are timed afresh. Other drafts are unchanged, even if they repeat its good news.
+- **Sensors.** A reading joins its own sensor's window exactly when it's fresh, unless the next rule keeps
+  it out. It stays for the window's length, unless the clock is set back, or the sensor is taken out or
+  gives another for the same moment. A measured value is missing exactly when none of its sensors is
+  fresh. Otherwise it's the first fresh one's mean wind speed and gust, rounded median visibility or
+  median ceiling, from just the readings since that sensor's last gap of more than `stale_after`.
+- **Out of service.** Such a sensor has no readings, and is never the one in use. What it answers
+  meanwhile mustn't count, even if it's repeated once the sensor is back. That's proved only of a reading
+  that was fresh when first given, with the clock not set back since. One that was dated over 5 s ahead
+  can still reach a bulletin.
 - **Holds.** One is refused exactly for a bad time or a missing value, and replaces just its own element's.
-  A draft is made from the held value, or else the measured one. A look ends a hold exactly when it's
-  outside its time, or the sensors cross a limit that neither the value crosses nor the hold overrules. It
-  overrules only limits that they were crossing when it was typed, each until a look is clear of it. After
-  any look, every other limit that they cross has been put in the newest draft, or else the last bulletin.
+  A draft has the held value, or else the measured one. A hold overrules only the limits that the sensors
+  were crossing when it was typed, each until a look is clear of it. A look ends the hold exactly when
+  it's outside its time, or would hide any other limit that they cross. After any look, each limit that they
+  cross and no hold overrules has been put in the newest draft, or else the last bulletin.
 - **The observer.** Any draft can be amended or sent, and any bulletin that's still kept can be
   corrected to say something else. Amending and correcting change the given groups of that bulletin
   and no others, and amending doesn't extend its time. Sending issues the drafts up to that one, as
@@ -128,11 +133,17 @@ Proved, of the functions that decide, for any weather and time that they're give
   for delivery is the first in the outbox as last saved, and it counts as answered only after a 2xx, a
   400, a 413 or a 422.
 
-The proofs stop at those functions. These are only tested:
-- the loop that gives them the time, the readings and the commands, looks about once a second, and
+The proofs stop at those functions, and none spans a restart. A restart empties the sensors' windows, so
+the first look has just one reading from each. If that's a lull between gusts, a hold stops overruling the
+gust limit, and the next gust ends it.
+
+These are only tested:
+- the loop that gives those functions the time, the readings and the commands, takes the looks, and
   hands bulletins over to be delivered and retried
+- that bulletins and their numbers survive a restart
+- that a second copy is kept out of the folder, though it isn't if the folder is replaced while in use
 - that a failing or hung disk holds up no draft, and that the observer is warned of what isn't saved
-- reading the config, the sensors' replies and the commands
+- reading the config, the sensors' replies and the commands, and rounding the readings
 - that `out` and `in` reach the sensor that they name, and that they and the holds survive a restart
 - that shortened cloud keeps its order and repeats no layer, how identical layers are treated, and that a
   ceiling displaces a lower layer only when a limit would otherwise be hidden
@@ -146,4 +157,5 @@ of visibility readings, holds, sensors going out and in, and restarts. The built
 backlog and a console that nobody reads. The config's ranges and the saved bulletins' numbering are
 checked at each start. That an answer is for the first bulletin in the outbox is checked each time.
 
-[NOTES.md](NOTES.md) has the open questions and the finer rules.
+[NOTES.md](NOTES.md) has the open questions and the finer rules, and [REVIEWS.md](REVIEWS.md) has the
+known bugs.
