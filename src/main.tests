@@ -8,6 +8,8 @@ import ./limits { Measure }
 
 with scenarios, Peers = World {}
 
+type Layers = List<(Int, Int)>  // oktas and feet
+
 // The receiver, and the sensors at two sites.
 shared type World {
   knots: List<Int> = [12],  // The sensor reads each in turn, over and over.
@@ -17,7 +19,8 @@ shared type World {
   backup_metres: Int = 7000,
   oktas: Int = 6,
   feet: Int = 2500,
-  layers: List<(Int, Int)>? = none,  // oktas and feet, in place of that one layer
+  skies: List<Layers> = [],  // The sensor reads each in turn, in place of that one layer.
+  cloud_readings: Size = 0,
   frozen_at: Moment? = none,
   keys: Set<Text> = Set(),
   received: Map<(Int, Int), Text> = Map(),
@@ -55,8 +58,14 @@ fn World.read_knots(edit self) -> Int {
   @gust.take() else next
 }
 
-fn World.read_layers(self) -> Text {
-  layers = @layers else [(@oktas, @feet)]
+fn World.read_layers(edit self) -> Text {
+  @cloud_readings += 1
+  layers: Layers = if @skies.is_empty() {
+    [(@oktas, @feet)]
+  } else {
+    @skies[@cloud_readings % @skies.size]
+  }
+
   layers.map(((oktas, feet)) => "\{\"oktas\": {oktas}, \"feet\": {feet}\}").join(", ")
 }
 
@@ -1255,7 +1264,7 @@ const five_layers = [(8, 8000), (1, 300), (6, 1200), (3, 700), (7, 2500)]
 // Sets up a quick office under this sky, with a routine bulletin each minute.
 fn set_up_cloud(layers: [(Int, Int)], most: Int? = none, ceiling_feet: [Int] = []) {
   set_up_office(20_000, amend_time: 10s)
-  Peers.layers = layers.list()
+  Peers.skies = [layers.list()]
   change_config(`"EGXX"`, `"EGXX", "routine_every": "1m"`)
   change_config("[800, 1500]", "[800, 1500], \"ceiling_feet\": {ceiling_feet}")
   if most is some(count) {
@@ -1344,7 +1353,7 @@ test "a ceiling above the lowest layers gets one special as it crosses a limit, 
     set_up_cloud(thin_layers_under(2500), ceiling_feet: [500, 1000])
     _program = start_and_settle()
     for feet in [900, 400, 2500] {
-      Peers.layers = thin_layers_under(feet)
+      Peers.skies = [thin_layers_under(feet)]
       wait(16s)
     }
 
@@ -1362,7 +1371,7 @@ test "a ceiling above the lowest layers ends a hold as it crosses a limit" {
     set_up_cloud(thin_layers_under(2500), ceiling_feet: [500])
     program = start_and_settle()
     expect answers(program, "hold 1h NCD", "is held at")
-    Peers.layers = thin_layers_under(400)
+    Peers.skies = [thin_layers_under(400)]
     expect says(program, 3s, "cloud is no longer held: the sensors show worse")
     expect program.stdout().ends_with("AUTO 27008KT 9999 FEW001 FEW002 BKN004=\n")
   })
@@ -1383,10 +1392,33 @@ test "a ceiling above the lowest layers withdraws good news, even once its limit
   with_office(() => {
     set_up_cloud(thin_layers_under(400), ceiling_feet: [500])
     first = start_and_settle()
-    Peers.layers = thin_layers_under(2500)
+    Peers.skies = [thin_layers_under(2500)]
     expect says(first, 6s, "draft 2")
     first.signal(:kill)
     set_up_cloud(thin_layers_under(400))
     expect says(start_keeper(), 1s, "withdrawn 2")
+  })
+}
+
+test "a bulletin has the middle one of the window's skies, wherever the window starts" {
+  // Each sky is read that many times in a row.
+  (runs, cloud): (List<(Size, Layers)>, Str) = each(
+    ([(1, []), (6, [(4, 300)]), (5, [(5, 300)])], "SCT003"),
+    ([(11, [(8, 600)]), (1, [(5, 600)])], "OVC006"),
+    ([(11, [(4, 300)]), (1, [])], "SCT003"),
+    ([(11, []), (1, [(1, 300)])], "NCD"),
+    ([(6, []), (6, [(1, 300)])], "FEW003"),
+    ([(1, [(2, 1000)]), (1, [(2, 1000), (3, 2000)])], "FEW010 SCT020"),
+    ([(1, [(1, 200), (5, 600)]), (1, [(8, 600)]), (1, [(5, 900)])], "OVC006"),
+  )
+
+  skies = runs.flat_map(((count, layers)) => List.filled(count, layers))
+  with_office(() => {
+    set_up_office(20_000)
+    change_config(`"EGXX"`, `"EGXX", "routine_every": "15s"`)
+    change_config(`/cloud"], "window": "1s"`, "/cloud\"], \"window\": \"{skies.size}s\"")
+    Peers.skies = skies
+    Peers.cloud_readings = each(0..skies.size)
+    expect says(start_keeper(), 17s, "issued 2: METAR EGXX 010900Z AUTO 27008KT 9999 {cloud}=")
   })
 }
