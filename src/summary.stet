@@ -115,6 +115,16 @@ pub fn sky(samples: [Sky]) -> Sky? {
       and 2 * samples.count(sample => headroom(sample) > headroom(chosen)) <= samples.size
   }
 
+  // A sky that over half of the samples show is the one chosen, whatever their order.
+  claim every usual in samples {
+    if 2 * samples.count(sample => sample == usual) > samples.size { result == usual }
+  }
+
+  // No pilot is told that there's no cloud, unless over half of the samples have none.
+  claim if result is some(chosen) and chosen.layers.is_empty() {
+    2 * samples.count(sample => sample.layers.is_empty()) > samples.size
+  }
+
   if samples.is_empty() { return none }
   lowest_first = samples.sorted_by(sample => sample.ceiling() else Int.max_value())
   lowest_first[(samples.size - 1) / 2]

@@ -1,5 +1,5 @@
 import ./helpers { weather_of }
-import ./weather { Layer }
+import ./weather { Cover, Layer }
 
 fn wind_of(samples: [(Degrees, Knots)]) -> Wind? {
   wind(samples.map(((degrees, knots)) => WindSample { degrees, knots }), [])
@@ -62,4 +62,24 @@ test "the sky is the one with the median ceiling, and scattered cloud is no ceil
   expect sky([open, low, high]) == high
   expect sky([open, low]) == low
   expect sky([open, low, open]) == open
+}
+
+// These are small, so that skies often share a ceiling, or their first layers.
+type Low = Int where 0 <= it <= 2
+type FewLayers = List<(Cover, Low)> where it.size <= 3
+
+// The higher it sorts, the worse the sky. A list sorts below any longer one that starts with it.
+fn badness(sample: Sky) -> (Int, List<(Int, Int)>) {
+  (-(sample.ceiling() else 1000), sample.layers.map(layer => (-layer.base, Int(layer.cover))))
+}
+
+test "the sky is the middle one of any samples, or the worse of the middle two" (
+  given: List<FewLayers>,
+) {
+  samples = given.map(layers => Sky {
+    layers: layers.map(((cover, base)) => Layer { cover, base }).sorted_by(layer => layer.base),
+  })
+
+  best_first = samples.sorted_by(sample => badness(sample))
+  expect sky(samples) == best_first.get(samples.size / 2)
 }
