@@ -28,6 +28,7 @@
 12. Cloud from a sensor is never drafted with more than `most_cloud_layers` layers, and each of them is
     one that the sensor gave.
 13. Cloud that the observer typed goes out whole.
+14. A sky that over half of the window's readings show is the one chosen, whatever their order.
 
 ## Other rules
 - Limits are judged on the summaries as a bulletin would report them, about once a second. So a
@@ -36,7 +37,10 @@
   a gust limit that the mean doesn't. It's VRB if half of it cancels out. A wind that the observer types
   is judged on its gust, or on its mean if it has none. A change of direction alone drafts nothing.
 - Visibility is the median, rounded down to 50 m below 800, to 100 m below 5000 and to 1 km above.
-  Cloud is the reading with the median ceiling (5 oktas or more). A tie goes to the worse.
+  Cloud is the middle reading, from worst to best. For both, it's the worse of the middle two.
+- A sky with a lower ceiling (5 oktas or more) is worse, and having none is best. Between those with the same
+  ceiling, or with none, the first layer that's written differently decides, before any shortening. The lower
+  is worse, and at one height the one with more cover. A sky that runs out of layers first is the better.
 - A new draft has the sensor's lowest layers, in their usual order. Among those of one reported height,
   more cover is kept first (OVC, BKN, SCT, FEW, whatever the oktas), and then the first that was listed.
   Holding the wind or the visibility doesn't stop the cloud from being shortened.

@@ -62,6 +62,7 @@ fn lowest(layers: [Layer], count: Size) -> List<Layer> {
   ranked.first_items(count).sorted().map(at => layers[at])
 }
 
-fn outranks(one: Layer, other: Layer) -> Bool {
+// Whether `one` is lower, or as low and with more cover.
+pub fn outranks(one: Layer, other: Layer) -> Bool {
   if one.base == other.base { Int(one.cover) > Int(other.cover) } else { one.base < other.base }
 }

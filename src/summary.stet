@@ -1,4 +1,5 @@
 // Turns one sensor's recent samples into the value that a bulletin reports.
+import ./layers
 import ./weather { Bearing, Knots, Metres, Sky, Wind }
 
 // A peak this far above the mean is reported as a gust, whatever the limits.
@@ -106,7 +107,22 @@ fn round_down_to_step(metres: Metres) -> Metres {
 // A sky with no ceiling is better than any that has one.
 pub spec fn headroom(sample: Sky) -> Int { sample.ceiling() else Int.max_value() }
 
-// The sample with the median ceiling, or the lower of the middle two.
+// A lower ceiling is worse. Between equal ones the first layer that differs decides, and a sky that
+// runs out of layers first is the better.
+fn is_worse(one: Sky, other: Sky) -> Bool {
+  if one.ceiling() != other.ceiling() {
+    return (one.ceiling() else Int.max_value()) < (other.ceiling() else Int.max_value())
+  }
+
+  for at, layer in one.layers {
+    rival = other.layers.get(at) else return true
+    if layer != rival { return layers.outranks(layer, rival) }
+  }
+
+  false
+}
+
+// The middle sample, or the worse of the middle two.
 pub fn sky(samples: [Sky]) -> Sky? {
   claim (result is none) == samples.is_empty()
   claim if result is some(chosen) {
@@ -126,6 +142,63 @@ pub fn sky(samples: [Sky]) -> Sky? {
   }
 
   if samples.is_empty() { return none }
-  lowest_first = samples.sorted_by(sample => sample.ceiling() else Int.max_value())
-  lowest_first[(samples.size - 1) / 2]
+  proof can_be_sorted(samples)
+  var worst_first = samples.list()
+  worst_first.sort_with((one, other) => is_worse(one, other))
+  middle = worst_first[(samples.size - 1) / 2]
+  prove every sample in samples {
+    headroom(sample) == headroom(middle)
+      or is_worse(sample, middle) == (headroom(sample) < headroom(middle))
+  }
+
+  prove 2 * samples.count(sample => is_worse(sample, middle)) < samples.size
+  prove 2 * samples.count(sample => is_worse(middle, sample)) <= samples.size
+  proof middle_is_usual(samples, middle)
+  middle
+}
+
+// Of any two skies that differ, one is the worse, and they never go round in a circle.
+proof fn are_ranked(a: Sky, b: Sky, c: Sky) {
+  claim not (is_worse(a, b) and is_worse(b, a))
+  claim is_worse(a, b) or is_worse(b, a) or a == b
+  claim not is_worse(a, c) or is_worse(a, b) or is_worse(b, c)
+}
+
+proof fn can_be_sorted(samples: [Sky]) {
+  claim is_strict_weak_order(samples, (one, other) => is_worse(one, other))
+
+  prove every a in samples {
+    every b in samples {
+      every c in samples {
+        not (is_worse(a, b) and is_worse(b, a))
+          and (not is_worse(a, c) or is_worse(a, b) or is_worse(b, c))
+      }
+    }
+  } by {
+    are_ranked(a, b, c)
+  }
+}
+
+// Neither side of the middle has room for a majority, and only a clear sky is as good as a clear
+// one.
+proof fn middle_is_usual(samples: [Sky], middle: Sky) {
+  require 2 * samples.count(sample => is_worse(sample, middle)) < samples.size
+  require 2 * samples.count(sample => is_worse(middle, sample)) <= samples.size
+  claim every usual in samples {
+    if 2 * samples.count(sample => sample == usual) > samples.size { middle == usual }
+  }
+
+  claim if middle.layers.is_empty() {
+    2 * samples.count(sample => sample.layers.is_empty()) > samples.size
+  }
+
+  prove every sample in samples {
+    is_worse(sample, middle) or is_worse(middle, sample) or sample == middle
+  } by {
+    are_ranked(sample, middle, middle)
+  }
+
+  if middle.layers.is_empty() {
+    count_same(samples, sample => not is_worse(sample, middle), sample => sample.layers.is_empty())
+  }
 }
