@@ -1292,6 +1292,27 @@ test "a bulletin has the sensor's lowest layers" {
   })
 }
 
+test "a bulletin keeps its ceiling, whatever the limits" {
+  (layers, most, cloud): (Layers, Int?, Str) = each(
+    ([(1, 100), (1, 120), (2, 150), (8, 500)], none, "FEW001 FEW001 OVC005"),
+    ([(1, 100), (2, 200), (3, 300), (8, 400)], none, "FEW001 FEW002 OVC004"),
+    ([(1, 100), (2, 200), (3, 300), (8, 400)], 1, "OVC004"),
+    (
+      [(1, 500), (2, 800), (3, 1200), (6, 1500), (8, 1550), (8, 3000)],
+      none,
+      "FEW005 FEW008 OVC015",
+    ),
+    ([(1, 300), (5, 700), (3, 900), (8, 2000)], none, "FEW003 BKN007 SCT009"),
+  )
+
+  ceiling_feet: List<Int> = each([], [500])
+  with_office(() => {
+    set_up_cloud(layers, most, ceiling_feet)
+    _program = start_and_settle()
+    expect Peers.received.values() == ["METAR EGXX 010900Z AUTO 27008KT 9999 {cloud}="]
+  })
+}
+
 test "a bulletin and its correction keep their layers after a restart with a lower number" {
   with_office(() => {
     set_up_cloud(five_layers, 5)
