@@ -187,7 +187,11 @@ pub fn Desk.advance(edit self, edit book: Ledger, current: Weather, now: Moment)
 
   claim every draft in book.drafts { now < draft.due or draft == result.drafted }
 
-  // However short its cloud, a new draft is past just the limits that the weather is.
+  // However short its cloud, a new draft has the weather's ceiling, and is past just its limits.
+  claim if result.drafted is some(draft) {
+    draft.bulletin.weather.sky?.ceiling() == current.sky?.ceiling()
+  }
+
   claim if result.drafted is some(draft) {
     every watch in @lookout.watches {
       watch.limit.is_crossed(draft.bulletin.weather) == watch.limit.is_crossed(current)

@@ -33,6 +33,9 @@ pub spec fn is_shortened(sky: Sky, short: Sky, most: Int, watched: [Limit]) -> B
 pub fn shorten(sky: Sky, most: LayerCount, watched: [Limit]) -> Sky {
   claim is_shortened(sky, result, most, watched)
 
+  // No pilot is told of another ceiling than the sensor's, or that there's none.
+  claim result.ceiling() == sky.ceiling()
+
   // No pilot is told that the sky is clear of a limit that it's past, or the other way around.
   claim every limit in watched {
     limit.is_crossed(Weather { sky: result }) == limit.is_crossed(Weather { sky })
