@@ -1,11 +1,7 @@
 # Notes
 
 ## Open questions
-- **May the lowest layers push out a ceiling that's past a limit?** The ticket on `most_cloud_layers` says
-  to report the lowest, but `FEW001 FEW002 SCT003 BKN004` would then show no ceiling under a limit of 500 ft,
-  against rule 2. Taken as no: that ceiling takes the last place, giving `FEW001 FEW002 BKN004`. A ceiling
-  that crosses no limit is left out like any other layer, as the ticket says, so a bulletin can show no
-  ceiling under an overcast sky. The alternative is to keep the ceiling always.
+None.
 
 ## Rules that must always hold
 1. A routine bulletin is drafted at each scheduled time, and no draft waits for the observer beyond
@@ -28,7 +24,8 @@
 12. Cloud from a sensor is never drafted with more than `most_cloud_layers` layers, and each of them is
     one that the sensor gave.
 13. Cloud that the observer typed goes out whole.
-14. A sky that over half of the window's readings show is the one chosen, whatever their order.
+14. A sky that over half of the window's readings show is the one chosen, whatever their order, and
+    shortening never changes its ceiling.
 
 ## Other rules
 - Limits are judged on the summaries as a bulletin would report them, about once a second. So a

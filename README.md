@@ -32,8 +32,8 @@ Values are METAR groups: wind (`27015KT`, `VRB02KT`, `00000KT`), visibility in m
 cloud (`FEW003 BKN005`, or `NCD` for none). `/////KT`, `////` and `//////` mark each one missing.
 
 A draft has just the lowest `most_cloud_layers` of a sensor's layers, and at one height those with more
-cover. If that would leave out a ceiling that's below one of the `ceiling_feet` limits, the ceiling takes
-the last place. Cloud that the observer types is never shortened.
+cover. If that would leave out the ceiling, it takes the last place, as OVC if BKN and OVC share its
+height. Cloud that the observer types is never shortened.
 
 If the weather relapses while a special waits with nothing but an improvement, and the observer hasn't
 amended it, the console says `withdrawn 2: the improvement didn't hold`. The receiver never gets that
@@ -93,8 +93,8 @@ Proved, of the functions that decide, for any weather and time that they're give
   the clock is set back.
 - **Cloud layers.** A sky that's held, or has no more than `most_cloud_layers`, is drafted whole. Any
   other is drafted with exactly that many of the sensor's layers: the lowest, and at one height those with
-  more cover. The last may instead be a ceiling that's past a limit. The draft is past exactly the limits
-  that the whole sky is, but it may leave out a ceiling that's past none.
+  more cover. The last may instead be the ceiling. The draft always has the whole sky's ceiling, and so
+  is past exactly the same limits.
 - **Limits.** Wind and gusts cross a limit by reaching it, and visibility and ceiling by falling below
   it. A measured wind is past a gust limit exactly when its peak reaches it. 9999 is below no limit,
   and a missing value is neither past a limit nor clear of it.
@@ -114,7 +114,8 @@ Proved, of the functions that decide, for any weather and time that they're give
   it out. It stays for the window's length, unless the clock is set back, or the sensor is taken out or
   gives another for the same moment. A measured value is missing exactly when none of its sensors is
   fresh. Otherwise it's the first fresh one's mean wind speed and gust, rounded median visibility or
-  median ceiling, from just the readings since that sensor's last gap of more than `stale_after`.
+  a sky with the median ceiling, from just the readings since that sensor's last gap of more than
+  `stale_after`. A sky that over half of those show is the one chosen, and NCD needs over half to be clear.
 - **Out of service.** Such a sensor has no readings, and is never the one in use. What it answers
   meanwhile mustn't count, even if it's repeated once the sensor is back. That's proved only of a reading
   that was fresh when first given, with the clock not set back since. One that was dated over 5 s ahead
@@ -145,8 +146,9 @@ These are only tested:
 - that a failing or hung disk holds up no draft, and that the observer is warned of what isn't saved
 - reading the config, the sensors' replies and the commands, and rounding the readings
 - that `out` and `in` reach the sensor that they name, and that they and the holds survive a restart
-- that shortened cloud keeps its order and repeats no layer, how identical layers are treated, and that a
-  ceiling displaces a lower layer only when a limit would otherwise be hidden
+- which of the skies with the median ceiling is chosen, if none is in over half of the readings
+- that shortened cloud keeps its order and repeats no layer, how identical layers are treated, and that the
+  ceiling displaces a lower layer only when it would otherwise be left out
 - what the console says of holds and of sensors out of service
 - the wind's direction, the bulletin's text, and what the saved file holds, and so that the text shows
   each gust that counts, and that a draft can still be withdrawn after a restart

@@ -71,8 +71,7 @@ pub spec fn Desk.is_report_of(self, current: Weather, held: Holds, shown: Weathe
   shown.wind == current.wind
     and shown.visibility == current.visibility
     and if current.sky is some(sky) and not held.has(:cloud) {
-      shown.sky is some(short)
-        and layers.is_shortened(sky, short, @most_cloud_layers, @lookout.limits())
+      shown.sky is some(short) and layers.is_shortened(sky, short, @most_cloud_layers)
     } else {
       shown.sky == current.sky
     }
@@ -308,7 +307,7 @@ fn Desk.to_report(self, current: Weather, held: Holds) -> Weather {
 
   sky = current.sky else return current
   if held.all.any(hold => hold.value is :sky(_)) { return current }
-  Weather { ..current, sky: layers.shorten(sky, @most_cloud_layers, @lookout.limits()) }
+  Weather { ..current, sky: layers.shorten(sky, @most_cloud_layers) }
 }
 
 // Good news can be the only report of a worsening, if the observer took that out of the bulletin

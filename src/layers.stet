@@ -11,49 +11,48 @@ pub spec fn is_among_lowest(layer: Layer, kept: [Layer], given: [Layer]) -> Bool
   }
 }
 
-pub spec fn is_past_a_limit(layer: Layer, watched: [Limit]) -> Bool {
-  layer.cover is :broken | :overcast and any limit in watched {
-    limit.measure is :ceiling_feet and layer.base * 100 < limit.value
+// It's the lowest layer that's broken or overcast, and the overcast one if both are at that height.
+pub spec fn is_the_ceiling(layer: Layer, sky: Sky) -> Bool {
+  layer.cover is :broken | :overcast and every other in sky.layers {
+    other.cover is :few | :scattered
+      or layer.base < other.base
+      or (layer.base == other.base and Int(layer.cover) >= Int(other.cover))
   }
 }
 
-// `short` has as many of the sky's layers as fit. They're the lowest, except that the last may be a
-// ceiling that's past a limit.
-pub spec fn is_shortened(sky: Sky, short: Sky, most: Int, watched: [Limit]) -> Bool {
+// `short` has as many of the sky's layers as fit. They're the lowest, except that the last may be
+// the ceiling.
+pub spec fn is_shortened(sky: Sky, short: Sky, most: Int) -> Bool {
   if sky.layers.size <= most { return short == sky }
   short.layers.size == most and every at, layer in short.layers {
     sky.layers.has(layer)
       and (is_among_lowest(layer, short.layers, sky.layers)
-        or (at == most - 1 and is_past_a_limit(layer, watched)))
+        or (at == most - 1 and is_the_ceiling(layer, sky)))
   }
 }
 
-// The lowest `most` layers. If those would hide a ceiling that's past a limit, it takes the last
-// place, or else a worsening would go unreported.
-pub fn shorten(sky: Sky, most: LayerCount, watched: [Limit]) -> Sky {
-  claim is_shortened(sky, result, most, watched)
+// The lowest `most` layers. If those would leave out the ceiling, it takes the last place.
+pub fn shorten(sky: Sky, most: LayerCount) -> Sky {
+  claim is_shortened(sky, result, most)
 
   // No pilot is told of another ceiling than the sensor's, or that there's none.
   claim result.ceiling() == sky.ceiling()
 
   // No pilot is told that the sky is clear of a limit that it's past, or the other way around.
-  claim every limit in watched {
+  claim every limit: Limit {
     limit.is_crossed(Weather { sky: result }) == limit.is_crossed(Weather { sky })
   }
 
   if sky.layers.size <= most { return sky }
   short = Sky { layers: lowest(sky.layers, most) }
-  if not hides_a_limit(Weather { sky: short }, Weather { sky }, watched) { return short }
+  if short.ceiling() == sky.ceiling() { return short }
   ceiling = lowest(sky.layers.filter(layer => layer.cover.is_ceiling), 1)
 
-  // Only a ceiling can have been hidden, so there is one.
+  // The ceiling was left out, so there is one.
   prove ceiling.size == 1 and ceiling[0].cover.is_ceiling
+  prove sky.ceiling() == ceiling[0].base
 
   Sky { layers: lowest(sky.layers, most - 1) + ceiling }
-}
-
-fn hides_a_limit(shown: Weather, actual: Weather, watched: [Limit]) -> Bool {
-  watched.any(limit => limit.is_crossed(actual) and not limit.is_crossed(shown))
 }
 
 // The layers stay in the order that they were given.

@@ -1276,7 +1276,7 @@ test "a bulletin has the sensor's lowest layers" {
   tied = [(1, 500), (2, 1000), (2, 2000), (4, 2050)]
   (layers, most, cloud): (List<(Int, Int)>, Int?, Str) = each(
     (five_layers.list(), none, "FEW003 SCT007 BKN012"),
-    (five_layers.list(), 2, "FEW003 SCT007"),
+    (five_layers.list(), 2, "FEW003 BKN012"),
     (five_layers.list(), 4, "FEW003 SCT007 BKN012 BKN025"),
     (five_layers.list(), 5, "FEW003 SCT007 BKN012 BKN025 OVC080"),
     (five_layers.list(), 6, "FEW003 SCT007 BKN012 BKN025 OVC080"),
@@ -1379,10 +1379,10 @@ test "a ceiling above the lowest layers gets one special as it crosses a limit, 
     }
 
     expect Peers.received.values() == [
-      "METAR EGXX 010900Z AUTO 27008KT 9999 FEW001 FEW002 SCT003=",
+      "METAR EGXX 010900Z AUTO 27008KT 9999 FEW001 FEW002 BKN025=",
       "SPECI EGXX 010900Z AUTO 27008KT 9999 FEW001 FEW002 BKN009=",
       "SPECI EGXX 010900Z AUTO 27008KT 9999 FEW001 FEW002 BKN004=",
-      "SPECI EGXX 010900Z AUTO 27008KT 9999 FEW001 FEW002 SCT003=",
+      "SPECI EGXX 010900Z AUTO 27008KT 9999 FEW001 FEW002 BKN025=",
     ]
   })
 }
@@ -1398,13 +1398,22 @@ test "a ceiling above the lowest layers ends a hold as it crosses a limit" {
   })
 }
 
-test "a ceiling that a waiting draft left out is drafted at once under a new limit" {
+test "a ceiling that an earlier version left out of a waiting draft is drafted at once under a limit" {
+  layers =
+    `{"cover": "few", "base": 1}, {"cover": "few", "base": 2}, {"cover": "scattered", "base": 3}`
+  shown = "\{\"sky\": \{\"layers\": [{layers}]\}\}"
   with_office(() => {
-    set_up_cloud(thin_layers_under(400))
-    first = start_keeper()
-    expect says(first, 2s, "FEW001 FEW002 SCT003=")
-    first.signal(:kill)
     set_up_cloud(thin_layers_under(400), ceiling_feet: [500])
+    write_file(
+      "data/ledger.json",
+      `{"last_number": 1, "last_routine": "2027-03-01T09:00:00Z", "drafts": [`
+        + `{"bulletin": {"station": "EGXX", "number": 1, "kind": "routine", "weather": `
+        + shown
+        + `, "observed_at": "2027-03-01T09:00:00Z"}, "measured": `
+        + shown
+        + `, "due": "2027-03-01T09:00:10Z"}]}`,
+    )
+
     expect says(start_keeper(), 1s, "SPECI EGXX 010900Z AUTO 27008KT 9999 FEW001 FEW002 BKN004=")
   })
 }

@@ -30,5 +30,13 @@ pub data Weather { wind: Wind? = none, visibility: Metres? = none, sky: Sky? = n
 
 // The base of the lowest layer that covers more than half of the sky.
 pub fn Sky.ceiling(self) -> HundredsOfFeet? {
+  claim if result is some(base) {
+    any layer in @layers { layer.cover is :broken | :overcast and layer.base == base }
+  }
+
+  claim every layer in @layers {
+    if layer.cover is :broken | :overcast { result is some(base) and base <= layer.base }
+  }
+
   @layers.filter(layer => layer.cover.is_ceiling).map(layer => layer.base).min()
 }
