@@ -998,6 +998,45 @@ test "a hold overrules what the sensors were crossing, and ends when they show w
   })
 }
 
+// Returns once a hold has put 9999 in place of the dirty main sensor's 50 m, and that sensor is
+// out.
+fn hold_and_take_out(has_backup: Bool = false) -> HostProcess {
+  set_up_office(50)
+  if not has_backup { list_visibility_sensors(["main"]) }
+  program = start_and_settle()
+  expect answers(program, "hold 2h 9999\nout visibility 1", "out of service")
+  expect says(program, 6s, "delivered bulletin 2")
+  expect Peers.received.get((2, 0)) == "SPECI EGXX 010900Z 27008KT 9999 SCT025="
+  program
+}
+
+test "a hold for the only sensor ends if that comes back in fog or still dirty, even after a restart" {
+  (metres, reported): (Int, Str?) = each((100, "0100"), (50, "0050"), (20_000, none))
+  is_restarted = each(false, true)
+  with_office(() => {
+    first = hold_and_take_out()
+    if metres != 50 { Peers.metres = 20_000 }
+    wait(3s)
+    Peers.metres = metres
+    if is_restarted { first.signal(:kill) }
+    program = if is_restarted { start_keeper() } else { first }
+    wait(3s)
+    expect answers(program, "in visibility 1", "back in service")
+    expect says(program, 3s, "no longer held: the sensors show worse") == (reported is not none)
+    wait(3s)
+    expect Peers.received.get((3, 0))
+      == reported.map(value => "SPECI EGXX 010900Z AUTO 27008KT {value} SCT025=")
+  })
+}
+
+test "a hold goes on overruling a backup that takes over" {
+  with_office(() => {
+    program = hold_and_take_out(has_backup: true)
+    expect program.stdout().contains("visibility comes from sensor 2")
+    expect not says(program, 10s, "no longer held") and Peers.received.size == 2
+  })
+}
+
 test "good news that was held is withdrawn when the hold is released" {
   with_office(() => {
     set_up_office(400, amend_time: 10s)
