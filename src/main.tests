@@ -1211,7 +1211,10 @@ fn limits_crossed(air: Air?) -> List<Int> {
 fn Model.act(edit self, action: Action) {
   match action {
     :read(site, air) => @readings[Int(site)] = air
-    :take_out(site) => @is_out[Int(site)] = true
+    :take_out(site) => if not @is_out[Int(site)] {
+      @is_out[Int(site)] = true
+      if @measured() is none { @overruled.clear() }
+    }
     :put_back(site) => @is_out[Int(site)] = false
     :hold(air, is_short) => {
       @held = air
@@ -1252,8 +1255,7 @@ fn Model.start(self) -> HostProcess {
   start_keeper()
 }
 
-test "whatever the sensors and the observer do, the drafts agree with a model" (actions: Actions) {
-  set_time_limit(120s)
+fn check_against_model(actions: [Action]) {
   with_office(() => {
     var model = Model {}
     Peers.metres = 1200
@@ -1282,6 +1284,25 @@ test "whatever the sensors and the observer do, the drafts agree with a model" (
       expect newest.ends_with("Z {model.groups()}=")
     }
   })
+}
+
+test "whatever the sensors and the observer do, the drafts agree with a model" (actions: Actions) {
+  set_time_limit(120s)
+  check_against_model(actions)
+}
+
+// Few drawn runs have a hold that outlasts both sensors, so this tries each way for them to go.
+test "however the sensors go and come back under a hold, the drafts agree with a model" {
+  set_time_limit(120s)
+  ways: List<Action> = [
+    :take_out(:main),
+    :take_out(:backup),
+    :read(:main, none),
+    :read(:backup, none),
+  ]
+  before: List<Action> = [:read(:main, :fog), :read(:backup, :mist), :hold(:clear, false)]
+  after: List<Action> = [:put_back(:backup), :read(:backup, :mist), :put_back(:main)]
+  check_against_model(before + [each(ways), each(ways), each(ways)] + after)
 }
 
 test "most_cloud_layers is a whole number from 1 to 6" {
