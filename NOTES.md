@@ -57,6 +57,8 @@ None.
   held worsening that the observer has amended out of a waiting draft waits for that one to be issued.
 - For a hold, the sensors show what a bulletin would report without it. So one that's typed while the
   value is missing overrules nothing, and a new hold doesn't inherit what the old one overruled.
+- An `out` ends what its element's hold overrules even if the sensors had all failed before it. A sensor
+  that only fails doesn't, even if it's the last one in service.
 - After a restart, a hold keeps its end time even if `longest_hold` is now shorter, and doesn't overrule a
   limit that's new. If its time is up and the sensors show worse at once, the reason given is its time.
 - A draft holds the weather and the time of its drafting. While it waits, changes are judged against

@@ -44,6 +44,9 @@ sensor's would be, but its bulletin doesn't say AUTO. The hold ends when its tim
 released, or when the sensors show worse: they cross a limit that the held value doesn't, and that they
 weren't crossing when it was typed, or have been clear of since.
 
+When an `out` leaves its element with no fresh sensor in service, that element's hold goes on, but
+overrules nothing from then. So a sensor that comes back still dirty ends the hold, just as real fog does.
+
 Holds and sensors out of service survive a restart, and the console repeats them at each start and with
 each routine draft. Such a sensor is known by its URL, which is saved in the folder.
 
@@ -122,7 +125,7 @@ Proved, of the functions that decide, for any weather and time that they're give
   can still reach a bulletin.
 - **Holds.** One is refused exactly for a bad time or a missing value, and replaces just its own element's.
   A draft has the held value, or else the measured one. A hold overrules only the limits that the sensors
-  were crossing when it was typed, each until a look is clear of it. A look ends the hold exactly when
+  were crossing when it was typed, and none once a look is clear of it. A look ends the hold exactly when
   it's outside its time, or would hide any other limit that they cross. After any look, each limit that they
   cross and no hold overrules has been put in the newest draft, or else the last bulletin.
 - **The observer.** Any draft can be amended or sent, and any bulletin that's still kept can be
@@ -146,6 +149,7 @@ These are only tested:
 - that a failing or hung disk holds up no draft, and that the observer is warned of what isn't saved
 - reading the config, the sensors' replies and the commands, and rounding the readings
 - that `out` and `in` reach the sensor that they name, and that they and the holds survive a restart
+- that a hold stops overruling when an `out` leaves no fresh sensor
 - which of the skies with the median ceiling is chosen, if none is in over half of the readings
 - that shortened cloud keeps its order and repeats no layer, how identical layers are treated, and that the
   ceiling displaces a lower layer only when it would otherwise be left out

@@ -7,7 +7,7 @@ import ./sensors { Element }
 import ./weather { Weather }
 
 // `overruled` has the limits that the sensors were crossing when it was typed, and that the value
-// doesn't cross. Each goes once the sensors are clear of it.
+// doesn't cross. Each goes once the sensors are clear of it, or the last one is taken out.
 pub data Hold { value: Change, since: Moment, until: Moment, overruled: List<Limit> }
 
 pub type Holds { pub readonly all: List<Hold> = [] }
@@ -123,6 +123,18 @@ pub fn Holds.release(edit self, element: Element) -> Ending {
   if not @all.any(hold => element_of(hold.value) == element) { fail Refusal.not_held }
   @all.retain(hold => element_of(hold.value) != element)
   Ending { element, reason: :released }
+}
+
+// Leaves this element's hold, if it has one, as if it had been typed while the value was missing.
+pub fn Holds.stop_overruling(edit self, element: Element) {
+  claim @all.size == old @all.size and every at, before in old @all {
+    @all[at]
+      == if element_of(before.value) == element { Hold { ..before, overruled: [] } } else { before }
+  }
+
+  for edit hold in @all {
+    if element_of(hold.value) == element { hold.overruled.clear() }
+  }
 }
 
 fn Hold.ending(self, watched: [Limit], measured: Weather, now: Moment) -> Ending? {

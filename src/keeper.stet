@@ -166,6 +166,9 @@ fn Keeper.obey(edit self, command: Command) {
     :correct(number, changes) => @news.push(wording.issued(@book.correct(number, changes)))
     :take_out(element, number) => {
       positions = @book.roster.take_out(@office, element, number)
+
+      // No look can be clear of a limit now, so the hold would overrule whatever comes back.
+      if Airfield.in_use(element, Clock.now()) is none { @book.holds.stop_overruling(element) }
       @news.append(positions.map(position => wording.out_of_service(element, position)))
     }
     :put_back(element, number) => {
