@@ -1,11 +1,13 @@
 #!/usr/bin/env python3
 """Runs the built program while strace holds up its calls on the disk, as a disk that hangs would."""
 import os
+import re
 import shutil
 import subprocess
 import sys
 import tempfile
 import time
+from concurrent.futures import ThreadPoolExecutor
 from contextlib import contextmanager
 from pathlib import Path
 
@@ -30,6 +32,7 @@ class Keeper:
 
     def __exit__(self, *_):
         self.process.kill()
+        self.process.wait()
 
     def type(self, command):
         print(command, file=self.process.stdin, flush=True)
@@ -54,14 +57,28 @@ class Keeper:
             tracer.kill()
             tracer.wait()
 
-    def hanging(self, call):
-        return self.traced("-e", f"trace={call}", "-e", f"inject={call}:delay_enter=600s")
+    def hanging(self, call, names):
+        paths = [f"--trace-path={self.home / name}" for name in names]
+        return self.traced(*paths, "-e", f"trace={call}", "-e", f"inject={call}:delay_enter=600s")
 
 
-def check_a_save_that_hangs(call):
+def steps_of_a_save():
+    """Returns each kind of system call that a save makes, and the files that it makes them on."""
     with Keeper(amend_time="1h") as keeper:
         keeper.wait_for("draft 1")
-        with keeper.hanging(call):
+        with keeper.traced():
+            keeper.type("send 1")
+            keeper.wait_for("delivered bulletin 1")
+
+    home = re.escape(str(keeper.home))
+    steps = re.findall(rf"(\w+)\(\d+<{home}/(data[^>]*)>", (keeper.home / "trace").read_text())
+    return {call for call, _ in steps}, {name for _, name in steps}
+
+
+def check_a_save_that_hangs(call, names):
+    with Keeper(amend_time="1h") as keeper:
+        keeper.wait_for("draft 1")
+        with keeper.hanging(call, names):
             sent = time.monotonic()
             keeper.type("send 1")
             keeper.wait_for("NOT SAVED", 10)
@@ -76,8 +93,45 @@ def check_a_save_that_hangs(call):
         assert list(keeper.airfield.received) == [1, 2]
 
 
+def check_a_stop_while_a_save_hangs(call, names):
+    with Keeper(amend_time="1h") as keeper:
+        keeper.wait_for("draft 1")
+        with keeper.hanging(call, names):
+            keeper.type("send 1")
+            keeper.wait_for("NOT SAVED", 10)
+            keeper.process.terminate()
+
+            # strace keeps the thread that it's holding up, so the exit code comes only after it has gone.
+            status = Path(f"/proc/{keeper.process.pid}/status")
+            wait_until(lambda: "zombie" in status.read_text(), "it didn't stop", 15)
+
+        assert keeper.process.wait(15) == 0, f"it exited with {keeper.process.returncode}"
+
+
+def check_a_console_that_hangs(call, names):
+    with Keeper() as keeper:
+        keeper.wait_for("delivered bulletin 1")
+        with keeper.hanging(call, names):
+            keeper.bring_fog()
+            keeper.airfield.wait_for("SPECI", "27012KT 0400 NCD=", 30)
+            assert "draft 2" not in keeper.log.read_text(), "the console didn't hang"
+
+        keeper.wait_for("delivered bulletin 2")
+
+
 if not shutil.which("strace"):
     Path(os.environ["SKIP_FILE"]).write_text("strace isn't installed")
     sys.exit()
 
-check_a_save_that_hangs("renameat")
+calls, names = steps_of_a_save()
+assert any(call.startswith("rename") for call in calls), f"a save made only {calls}"
+cases = [(check_a_console_that_hangs, "write", ["log"])] + [
+    (check, call, names)
+    for check in (check_a_save_that_hangs, check_a_stop_while_a_save_hangs)
+    for call in sorted(calls)
+]
+with ThreadPoolExecutor(len(cases)) as pool:
+    runs = {f"{check.__name__}, in {call}": pool.submit(check, call, names) for check, call, names in cases}
+
+failures = [f"{case}: {run.exception()}" for case, run in runs.items() if run.exception()]
+assert not failures, "\n".join(failures)

@@ -57,14 +57,15 @@ class Airfield(ThreadingHTTPServer):
                 **changes,
             }, file)
 
-    def wait_for(self, kind, ending):
+    def wait_for(self, kind, ending, seconds=90):
         wait_until(
             lambda: any(t.startswith(kind) and t.endswith(ending) for t in list(self.received.values())),
             f"no {kind} ended with {ending}",
+            seconds,
         )
 
 
-def wait_until(is_done, complaint, seconds=90):
+def wait_until(is_done, complaint, seconds):
     deadline = time.monotonic() + seconds
     while not is_done():
         assert time.monotonic() < deadline, complaint
