@@ -26,6 +26,7 @@ None.
 13. Cloud that the observer typed goes out whole.
 14. A sky that over half of the window's readings show is the one chosen, whatever their order, and
     shortening never changes its ceiling.
+15. A hung disk never delays a draft.
 
 ## Other rules
 - Limits are judged on the summaries as a bulletin would report them, about once a second. So a
@@ -98,4 +99,6 @@ None.
 - The observer is shown a change once it's saved. If the save fails or takes over 2 s, it's shown with
   a warning, and drafting and issuing go on. Nothing is delivered until it's saved. A stop tries
   one more save, for up to 5 s. What's still unsaved is lost, which is the one exception to rule 5.
+- If the console is a file on a disk that hangs, the bulletins go on. A stop then takes 5 s, and exits with
+  101, for the output that's lost.
 - Once 10,000 messages on the console are unread, further ones are dropped.

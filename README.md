@@ -160,7 +160,8 @@ These are only tested:
 The whole program is run in simulation across each kind of limit, and with failing sensors, a failing
 receiver, kills, power cuts and a bad disk. Its drafts are compared with a model's, over generated runs
 of visibility readings, holds, sensors going out and in, and restarts. The built one is run with a week's
-backlog and a console that nobody reads. The config's ranges and the saved bulletins' numbering are
+backlog and a console that nobody reads. If strace is installed, it's also run with a hang in each kind of call
+that a save makes, and in the console's file. The config's ranges and the saved bulletins' numbering are
 checked at each start. That an answer is for the first bulletin in the outbox is checked each time.
 
 [NOTES.md](NOTES.md) has the open questions and the finer rules, and [REVIEWS.md](REVIEWS.md) has the

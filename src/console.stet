@@ -8,7 +8,7 @@ import time
 // Messages beyond these are dropped.
 const max_unread_messages = 10_000
 
-pub shared port Lines = queue.Queue<Text> { handle }
+pub locked port Lines = queue.Queue<Text> { handle }
 
 pub fn new_queue() -> queue.Queue<Text> { queue.Queue<Text>.new(max_unread_messages) }
 

@@ -1,7 +1,10 @@
 // The loop that owns the ledger. It never waits for a sensor, the receiver, the observer or the
 // disk.
+import client
+import cores
 import queue
 import tasks
+import web { Http }
 import ./bulletin { Bulletin }
 import ./config { Config }
 import ./console { Lines }
@@ -19,9 +22,12 @@ const tick = 1s
 // News waits this long for a save, and then it's told with a warning.
 const patience = 2s
 
+// A stop waits this long for the disk.
+const last_chance = 5s
+
 type Event = answered(Bulletin, Answer) | typed(Command) | saved(Ledger) | not_saved(reason: Text)
 
-shared port Events = queue.Queue<Event> { handle }
+locked port Events = queue.Queue<Event> { handle }
 fn events(take request: queue.Request<Event>) -> queue.Response<Event> { Events.handle(request) }
 
 shared port Parcels = queue.Queue<Bulletin> { handle }
@@ -30,8 +36,22 @@ fn parcels(take request: queue.Request<Bulletin>) -> queue.Response<Bulletin> {
   Parcels.handle(request)
 }
 
-shared port Copies = queue.Queue<Ledger> { handle }
+locked port Copies = queue.Queue<Ledger> { handle }
 fn copies(take request: queue.Request<Ledger>) -> queue.Response<Ledger> { Copies.handle(request) }
+
+locked port LastCopy = queue.Queue<Ledger> { handle }
+
+fn last_copy(take request: queue.Request<Ledger>) -> queue.Response<Ledger> {
+  LastCopy.handle(request)
+}
+
+type Thread = bulletins | saving | printing
+
+locked port Stopped = queue.Queue<Thread> { handle }
+
+fn stopped(take request: queue.Request<Thread>) -> queue.Response<Thread> {
+  Stopped.handle(request)
+}
 
 type Keeper {
   office: Config,
@@ -48,16 +68,48 @@ type Keeper {
   sources: Map<Element, Text> = Map(),  // what the observer was last told of each
 }
 
-// Runs until it's canceled.
-pub fn run(office: Config, disk: Storage, take book: Ledger) {
+// Runs until it's canceled, and then ends the program. Saving and printing each get a thread of
+// their own, because a disk that hangs can stop every task on the thread that calls it.
+pub fn run(office: Config, disk: Storage, book: Ledger) {
+  with Lines = console.new_queue(),
+      Events = queue.Queue<Event>.new(1),
+      Copies = queue.Queue<Ledger>.new(1),
+      LastCopy = queue.Queue<Ledger>.new(1),
+      Stopped = queue.Queue<Thread>.new(Thread.all.size) {
+    cores.each(Thread.all.size, core => {
+      thread = Thread.all[core]
+      match thread {
+        :bulletins => keep_bulletins(office, book)
+        :saving => keep_saving(disk)
+        :printing => console.keep_printing()
+      }
+
+      _ = queue.try_put(stopped, thread)
+      if thread is :bulletins { quit_when_stopped() }
+    })
+  }
+}
+
+// A thread that's stuck on the disk would never return, so the program doesn't wait for that.
+fn quit_when_stopped() {
+  tasks.uncanceled(last_chance, () => {
+    for _ in Thread.all { _ = queue.pop(stopped) }
+  })
+
+  tasks.quit(0)
+}
+
+fn keep_bulletins(office: Config, take book: Ledger) {
+  claim never uses files
+
   var keeper = Keeper { office, duty: office.new_desk(), book }
   pollers = polling.new_pollers(office)
-  with Airfield = office.new_sensors(),
+
+  // The client's own log would block while nobody reads standard error.
+  with Http = client.new_pool(quiet: true),
+      Airfield = office.new_sensors(),
       FirstTries = queue.Queue<Element>.new(pollers.size),
-      Lines = console.new_queue(),
-      Events = queue.Queue<Event>.new(1),
-      Parcels = queue.Queue<Bulletin>.new(1),
-      Copies = queue.Queue<Ledger>.new(1) {
+      Parcels = queue.Queue<Bulletin>.new(1) {
     keeper.book.roster.restore(office)
     _ = tasks.all(
       () => {
@@ -65,29 +117,30 @@ pub fn run(office: Config, disk: Storage, take book: Ledger) {
         polling.wait_for_first_tries(pollers)
         keeper.keep()
       },
-      () => keep_saving(disk),
       () => polling.keep_polling(pollers, office.poll_every.duration()),
       () => keep_delivering(config.url(office.deliver_to)),
       () => observer.keep_listening(command => { _ = queue.put(events, :typed(command)) }),
-      () => console.keep_printing(),
     )
   }
 
   // The stop may have cut a save short. Whatever the observer was told of has either been saved, or
   // came with a warning, so there's nothing to add if this fails.
-  if keeper.unsaved_since is not none {
-    as_cleanup(() => disk.save(keeper.book)) catch _ {}
-  }
+  if keeper.unsaved_since is not none { _ = queue.try_put(last_copy, keeper.book) }
+  queue.close(last_copy)
 }
 
 fn keep_saving(disk: Storage) {
   while queue.pop(copies) is :ok(book) {
     outcome = save(disk, book)
-    if not queue.put(events, outcome) { return }
+    if not queue.put(events, outcome) { break }
 
     // The keeper asks again at once after a failure.
-    if outcome is :not_saved(_) and tasks.sleep(tick) is not :woke { return }
+    if outcome is :not_saved(_) and tasks.sleep(tick) is not :woke { break }
   }
+
+  tasks.uncanceled(last_chance, () => {
+    if queue.pop(last_copy) is :ok(book) { _ = save(disk, book) }
+  })
 }
 
 fn save(disk: Storage, book: Ledger) -> Event {

@@ -1,10 +1,8 @@
 // bulletins CONFIG FOLDER
 import cli
-import client
 import io
 import settings
 import sockets
-import web { Http }
 import ./config { Config }
 import ./keeper
 import ./storage
@@ -30,10 +28,6 @@ fn main() -> u8 {
 
   book = disk.load() catch e { return io.report(1, "bulletins: can't read the ledger: {e}") }
 
-  // The client's own log would block while nobody reads standard error.
-  with Http = client.new_pool(quiet: true) {
-    _ = sockets.until_signal([:int, :term], 10s, () => keeper.run(office, disk, book))
-  }
-
+  _ = sockets.until_signal([:int, :term], 10s, () => keeper.run(office, disk, book))
   0
 }

@@ -20,6 +20,6 @@ pub fn Storage.load(self) -> Ledger {
 pub fn Storage.save(self, book: Ledger) {
   claim if succeeds { io.save returned _ }
 
-  // Otherwise a disk that hangs would stop every task.
+  // This lets a stop abandon a save that hangs, at any step but the rename, and try another.
   cores.without_blocking(() => io.save(@file, json.encode(book)))
 }

@@ -44,6 +44,15 @@ class Keeper:
         """The main sensor fails, and its backup shows fog."""
         self.airfield.readings["/visibility"] = {"error": "lamp failure"}
 
+    def stop(self):
+        self.process.terminate()
+        status = Path(f"/proc/{self.process.pid}/status")
+        wait_until(lambda: "zombie" in status.read_text(), "it didn't stop", 15)
+
+    def check_exit_code(self, expected):
+        """strace keeps a thread that it's holding up, so the code comes only after strace has gone."""
+        assert self.process.wait(15) == expected, f"it exited with {self.process.returncode}"
+
     @contextmanager
     def traced(self, *options):
         tracer = subprocess.Popen(
@@ -99,13 +108,9 @@ def check_a_stop_while_a_save_hangs(call, names):
         with keeper.hanging(call, names):
             keeper.type("send 1")
             keeper.wait_for("NOT SAVED", 10)
-            keeper.process.terminate()
+            keeper.stop()
 
-            # strace keeps the thread that it's holding up, so the exit code comes only after it has gone.
-            status = Path(f"/proc/{keeper.process.pid}/status")
-            wait_until(lambda: "zombie" in status.read_text(), "it didn't stop", 15)
-
-        assert keeper.process.wait(15) == 0, f"it exited with {keeper.process.returncode}"
+        keeper.check_exit_code(0)
 
 
 def check_a_console_that_hangs(call, names):
@@ -115,8 +120,9 @@ def check_a_console_that_hangs(call, names):
             keeper.bring_fog()
             keeper.airfield.wait_for("SPECI", "27012KT 0400 NCD=", 30)
             assert "draft 2" not in keeper.log.read_text(), "the console didn't hang"
+            keeper.stop()
 
-        keeper.wait_for("delivered bulletin 2")
+        keeper.check_exit_code(101)  # the runtime's code for output that's lost
 
 
 if not shutil.which("strace"):
