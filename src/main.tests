@@ -847,6 +847,41 @@ test "a sensor that's back doesn't count while it repeats a reading, even after 
   })
 }
 
+// Returns 2 s after `in`. The main sensor still repeats the 50 m that it read while it was out.
+fn start_with_a_repeat(ahead: Duration) -> HostProcess {
+  set_up_office(20_000)
+  change_config(`"2s"`, `"1m"`)
+  program = start_and_settle()
+  expect answers(program, "out visibility 1", "out of service")
+  Peers.metres = 50
+  Peers.frozen_at = Moment.from_ms(scenarios.checkpoint().at) + ahead
+  wait(2s)
+  expect answers(program, "in visibility 1", "back in service")
+  wait(2s)
+  program
+}
+
+test "a repeat from out of service doesn't count once the clock reaches its date" {
+  (ahead, set_back) = each((20s, 0s), (0s, 20s), (20s, 20s), (-90s, 1m))
+  is_restarted = each(false, true)
+  with_office(() => {
+    first = start_with_a_repeat(ahead)
+    if is_restarted { first.signal(:kill) }
+    scenarios.move_clock(-set_back)
+    program = if is_restarted { start_keeper() } else { first }
+    expect not says(program, 1m, "draft 2")
+  })
+}
+
+test "a wild date from out of service doesn't keep out the sensor's next reading" {
+  with_office(() => {
+    program = start_with_a_repeat(24h * 365)
+    Peers.frozen_at = none
+    Peers.metres = 400
+    expect says(program, 2s, "SPECI EGXX 010900Z AUTO 27008KT 0400 SCT025=")
+  })
+}
+
 test "being out is forgotten once the URL is gone, and covers a URL that's listed twice" {
   with_office(() => {
     set_up_office(20_000)
