@@ -189,7 +189,7 @@ pub fn Bank.samples<T: Copy>(self, now: Moment) -> List<T> {
 }
 
 // What a sensor answers while it's out of service stays out of its window once it's back, however
-// its clock is set and whenever it says it again. The program never calls this.
+// it's dated and whatever the clock says at each step. The program never calls this.
 pub fn answer_is_never_kept<T: Copy>(
   edit sensors: Bank<T>,
   sensor: Size,
@@ -198,8 +198,7 @@ pub fn answer_is_never_kept<T: Copy>(
   back: Moment,
   repeated: Moment,
 ) {
-  proved require sensor < sensors.histories.size and answered <= back <= repeated
-  proved require reading.at - answered <= 5s
+  proved require sensor < sensors.histories.size
   claim sensors.histories[sensor].is_empty()
 
   sensors.take_out(sensor)

@@ -854,7 +854,7 @@ fn start_with_a_repeat(ahead: Duration) -> HostProcess {
   program = start_and_settle()
   expect answers(program, "out visibility 1", "out of service")
   Peers.metres = 50
-  Peers.frozen_at = Moment.from_ms(scenarios.checkpoint().at) + ahead
+  Peers.frozen_at = clock_time() + ahead
   wait(2s)
   expect answers(program, "in visibility 1", "back in service")
   wait(2s)
@@ -879,6 +879,89 @@ test "a wild date from out of service doesn't keep out the sensor's next reading
     Peers.frozen_at = none
     Peers.metres = 400
     expect says(program, 2s, "SPECI EGXX 010900Z AUTO 27008KT 0400 SCT025=")
+  })
+}
+
+table Dating | ahead: Duration {
+  stale      | -90s
+  on_time    | 0s
+  fast       | 4s
+  too_fast   | 20s
+  next_year  | 24h * 365
+}
+
+// The main sensor reads 50 m while it's out, and 20000 m while it's in.
+type Incident = read(Dating) | break_down | out_or_in | restart | set_clock_back
+type Incidents = List<Incident> where it.size <= 10
+
+fn clock_time() -> Moment { Moment.from_ms(scenarios.checkpoint().at) }
+
+test "whatever happens, nothing that a sensor answered while it was out is drafted" (
+  incidents: Incidents,
+) {
+  set_time_limit(120s)
+  with_office(() => {
+    set_up_office(20_000)
+    var program = start_and_settle(), is_out = true, dirty = List<Moment>()
+    expect answers(program, "out visibility 1", "out of service")
+    for incident in incidents {
+      match incident {
+        :read(dating) => {
+          Peers.frozen_at = clock_time() + dating.ahead
+          Peers.metres = if is_out { 50 } else { 20_000 }
+          if is_out { dirty.push(clock_time() + dating.ahead) }
+        }
+        :break_down => Peers.metres = -1
+        :out_or_in => {
+          expect answers(program, "{if is_out { "in" } else { "out" }} visibility 1", "service")
+          is_out = not is_out
+        }
+        :restart => {
+          program.signal(:kill)
+          program = start_keeper()
+        }
+        :set_clock_back => scenarios.move_clock(-20s)
+      }
+
+      wait(3s)
+    }
+
+    // Each is repeated when it would do most harm, as the keeper's clock shows its date.
+    if is_out {
+      expect answers(program, "in visibility 1", "back in service")
+    }
+
+    for at in dirty {
+      scenarios.move_clock(at - clock_time())
+      Peers.frozen_at = at
+      Peers.metres = 50
+      wait(3s)
+    }
+
+    wait(2s)
+    expect not Peers.received.values().any(text => text.contains(" 0050 "))
+
+    // None of that keeps out a good reading.
+    Peers.frozen_at = none
+    Peers.metres = 400
+    expect becomes_true(9s, () => Peers.received.values().any(text => text.contains(" 0400 ")))
+  })
+}
+
+test "an answer that's on its way as its sensor comes back doesn't count, if the clock then jumps" {
+  jump = each(-20s, 20s)
+  with_office(() => {
+    set_up_office(20_000)
+    change_config(`"2s"`, `"1m"`)
+    program = start_and_settle()
+    expect answers(program, "out visibility 1", "out of service")
+    set_peer("main", :slow(3s))
+    wait(1.5s)
+    Peers.metres = 50
+    Peers.frozen_at = clock_time() + jump
+    expect answers(program, "in visibility 1", "back in service")
+    scenarios.move_clock(jump)
+    expect not says(program, 15s, "0050")
   })
 }
 
