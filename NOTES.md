@@ -1,7 +1,11 @@
 # Notes
 
 ## Open questions
-None.
+- **Must every answer from out of service be remembered for good?** The ticket says that a repeat never counts.
+  But a sensor can be out for months, with a new reading at each poll, and the ledger is saved whole. A sensor
+  answers with its latest reading, so this is taken as no: each one's last 1,000 different answers are kept.
+  An older one would count only if the sensor went back to it, and it was fresh then, and either it was dated
+  after `in` or the clock has been set back. The alternative is a ledger that grows without limit.
 
 ## Rules that must always hold
 1. A routine bulletin is drafted at each scheduled time, and no draft waits for the observer beyond
@@ -51,9 +55,12 @@ None.
 - An outage is a gap of more than `stale_after` between two successive readings of a sensor, by their
   own times. Only those after it are summarized, even if that's one. A late reading can close the gap.
 - A sensor that's out of service is still polled, and its failures are still told. Once it's back, a
-  reading is ignored if it was asked for or dated before then, or is no newer than one that it gave while
-  it was out. So one whose clock is slow comes back later by that much.
-- A URL that's listed twice for one element is one sensor, and goes out and in as one.
+  reading is ignored if it was asked for before then, or has the date and the rounded value of one that it gave
+  while it was out. So is one that's dated before then, or is no newer than a fresh one that it gave while it was
+  out, unless the clock has been set back. So a sensor whose clock is slow comes back later by that much.
+- What a sensor answers while it's out is saved within about a second, and with `in` and at a stop. If a kill
+  comes sooner, that answer is known only if the sensor gives it again before `in`.
+- A URL that's listed twice for one element is one sensor. It's polled once, and goes out and in as one.
 - A held value takes the sensors' place in all of the rules below. So it can withdraw good news, and a
   held worsening that the observer has amended out of a waiting draft waits for that one to be issued.
 - For a hold, the sensors show what a bulletin would report without it. So one that's typed while the

@@ -48,7 +48,8 @@ When an `out` leaves its element with no fresh sensor in service, that element's
 overrules nothing from then. So a sensor that comes back still dirty ends the hold, just as real fog does.
 
 Holds and sensors out of service survive a restart, and the console repeats them at each start and with
-each routine draft. Such a sensor is known by its URL, which is saved in the folder.
+each routine draft. Such a sensor is known by its URL, which is saved in the folder. So is what it
+answers while it's out, so that a repeat of that doesn't count once it's back, however it's dated.
 
 ## The config
 [demo/office.json](demo/office.json) is an example, with short times.
@@ -119,10 +120,9 @@ Proved, of the functions that decide, for any weather and time that they're give
   fresh. Otherwise it's the first fresh one's mean wind speed and gust, rounded median visibility or
   a sky with the median ceiling, from just the readings since that sensor's last gap of more than
   `stale_after`. A sky that over half of those show is the one chosen, and NCD needs over half to be clear.
-- **Out of service.** Such a sensor has no readings, and is never the one in use. What it answers
-  meanwhile mustn't count, even if it's repeated once the sensor is back. That's proved only of a reading
-  that was fresh when first given, with the clock not set back since. One that was dated over 5 s ahead
-  can still reach a bulletin.
+- **Out of service.** Such a sensor has no readings, and is never the one in use. Its last 1,000
+  different answers from that time are remembered, and none of those ever joins its window, however it's
+  dated and whatever the clock says.
 - **Holds.** One is refused exactly for a bad time or a missing value, and replaces just its own element's.
   A draft has the held value, or else the measured one. A hold overrules only the limits that the sensors
   were crossing when it was typed, and none once a look is clear of it. A look ends the hold exactly when
@@ -149,6 +149,7 @@ These are only tested:
 - that a failing or hung disk holds up no draft, and that the observer is warned of what isn't saved
 - reading the config, the sensors' replies and the commands, and rounding the readings
 - that `out` and `in` reach the sensor that they name, and that they and the holds survive a restart
+- that a sensor's answers from out of service are still remembered after a restart
 - that a hold stops overruling when an `out` leaves no fresh sensor
 - which of the skies with the median ceiling is chosen, if none is in over half of the readings
 - that shortened cloud keeps its order and repeats no layer, how identical layers are treated, and that the

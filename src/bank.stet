@@ -7,7 +7,7 @@ pub data Reading<T> { at: Moment, value: T }
 // Each sensor has a history of its own, oldest first, so a backup takes over with a full window.
 pub type Bank<T> {
   pub readonly histories: List<List<Reading<T>>>,
-  pub readonly services: List<Service>,
+  pub readonly services: List<Service<T>>,
   pub readonly stale_after: Duration,
   pub readonly window: Duration,
 }
@@ -26,7 +26,7 @@ pub type Bank<T> {
 pub fn Bank.new<T>(sensor_count: Size, stale_after: Duration, window: Duration) -> Bank<T> {
   Bank {
     histories: List.filled_by(sensor_count, _ => List<Reading<T>>()),
-    services: List.filled(sensor_count, Service.new()),
+    services: List.filled_by(sensor_count, _ => Service<T>.new()),
     stale_after,
     window,
   }
@@ -49,27 +49,27 @@ fn Bank.is_fresh(self, at: Moment, now: Moment) -> Bool {
 // Whether this is what `before` has to become when it's offered a reading. A fresh one takes its
 // place among its sensor's, after those of the window before it, unless it's from while that sensor
 // was out of service. Nothing else changes.
-pub spec fn Bank.is_after_reading(
+pub spec fn Bank.is_after_reading<T: Equal>(
   self,
   before: Bank<T>,
   sensor: Int,
   reading: Reading<T>,
   now: Moment,
-  took: Duration,
+  asked: MonotonicTime,
 ) -> Bool {
   is_fresh = -5s <= now - reading.at <= before.stale_after
   @stale_after == before.stale_after
     and @window == before.window
     and @histories.size == before.histories.size
     and every each, state in before.services {
-      if each == sensor and is_fresh {
-        @services[each].is_after_answer(state, reading.at, took, now)
+      if each == sensor {
+        @services[each].is_after_answer(state, reading, is_fresh, asked, now)
       } else {
-        @services[each] == state
+        identical(@services[each], state)
       }
     }
     and every each, history in before.histories {
-      if each == sensor and is_fresh and before.services[each].counts(reading.at, took, now) {
+      if each == sensor and is_fresh and before.services[each].counts(reading, asked, now) {
         identical(
           @histories[each],
           history.filter(earlier => reading.at - @window < earlier.at < reading.at)
@@ -82,22 +82,21 @@ pub spec fn Bank.is_after_reading(
     }
 }
 
-// Returns false, and keeps nothing, if the reading is already stale or is from the future. Nor is
-// one kept that's from while its sensor was out of service. `took` is the time since it was asked
-// for.
-pub fn Bank.record<T: Copy>(
+// Returns false, and leaves the window alone, if the reading is already stale or is from the
+// future. Nor does one join it that's from while its sensor was out of service.
+pub fn Bank.record<T: Copy + Equal + Owned>(
   edit self,
   sensor: Size,
   take reading: Reading<T>,
   now: Moment,
-  took: Duration = 0s,
+  asked: MonotonicTime = MonotonicTime.distant_future(),
 ) -> Bool {
   require sensor < @histories.size
   claim result == (-5s <= now - old reading.at <= @stale_after)
-  claim @is_after_reading(old self, sensor, old reading, now, took)
+  claim @is_after_reading(old self, sensor, old reading, now, asked)
 
   // A good reading brings its sensor back, and no reading puts a working sensor out of use.
-  claim if result and (old @services)[sensor].counts(old reading.at, took, now) {
+  claim if result and (old @services)[sensor].counts(old reading, asked, now) {
     @has_fresh_reading(sensor, now)
   }
 
@@ -112,8 +111,8 @@ pub fn Bank.record<T: Copy>(
     }
   }
 
-  if not @is_fresh(reading.at, now) { return false }
-  if not @services[sensor].admit(reading.at, took, now) { return true }
+  is_fresh = @is_fresh(reading.at, now)
+  if not @services[sensor].admit(reading, is_fresh, asked, now) { return is_fresh }
 
   // This also drops an earlier copy of the reading, and any that a clock that was set back has left
   // in the future.
@@ -130,26 +129,35 @@ pub spec fn Bank.differs_only_in(self, sensor: Int, before: Bank<T>) -> Bool {
     and @histories.size == before.histories.size
     and every each, history in before.histories {
       each == sensor
-        or (identical(@histories[each], history) and @services[each] == before.services[each])
+        or (identical(@histories[each], history)
+          and identical(@services[each], before.services[each]))
     }
 }
 
 pub fn Bank.take_out(edit self, sensor: Size) {
   require sensor < @histories.size
   claim @differs_only_in(sensor, old self) and @services[sensor].is_out
+  claim identical(@services[sensor].answers, (old @services)[sensor].answers)
 
   @histories[sensor].clear()
   @services[sensor].take_out()
 }
 
 // Returns the time that the sensor's readings have to be dated after.
-pub fn Bank.put_back(edit self, sensor: Size, now: Moment) -> Moment {
+pub fn Bank.put_back(edit self, sensor: Size, now: Moment, back_at: MonotonicTime) -> Moment {
   require sensor < @histories.size
   claim @differs_only_in(sensor, old self) and not @services[sensor].is_out
   claim identical(@histories, old @histories)
-  claim @services[sensor].is_after_return((old @services)[sensor], now)
+  claim @services[sensor].is_after_return((old @services)[sensor], now, back_at)
 
-  @services[sensor].put_back(now)
+  @services[sensor].put_back(now, back_at)
+}
+
+// Notes what a sensor answered while it was out of service in an earlier run.
+pub fn Bank.remember<T: Copy + Equal + Owned>(edit self, sensor: Size, reading: Reading<T>) {
+  require sensor < @histories.size
+
+  @services[sensor].remember(reading)
 }
 
 // The position of the first sensor that's fresh.
@@ -190,12 +198,13 @@ pub fn Bank.samples<T: Copy>(self, now: Moment) -> List<T> {
 
 // What a sensor answers while it's out of service stays out of its window once it's back, however
 // it's dated and whatever the clock says at each step. The program never calls this.
-pub fn answer_is_never_kept<T: Copy>(
+pub fn answer_is_never_kept<T: Copy + Equal + Owned>(
   edit sensors: Bank<T>,
   sensor: Size,
   take reading: Reading<T>,
   answered: Moment,
   back: Moment,
+  back_at: MonotonicTime,
   repeated: Moment,
 ) {
   proved require sensor < sensors.histories.size
@@ -203,6 +212,6 @@ pub fn answer_is_never_kept<T: Copy>(
 
   sensors.take_out(sensor)
   _ = sensors.record(sensor, reading, answered)
-  _ = sensors.put_back(sensor, back)
+  _ = sensors.put_back(sensor, back, back_at)
   _ = sensors.record(sensor, reading, repeated)
 }

@@ -2,7 +2,7 @@ const start = Moment.from_seconds(1_800_000_000)
 
 fn two_sensors() -> Bank<Int> { Bank<Int>.new(2, stale_after: 1m, window: 2m) }
 
-fn Bank.hear<T: Copy>(edit self, sensor: Size, after: Duration, take value: T) {
+fn Bank.hear<T: Copy + Equal + Owned>(edit self, sensor: Size, after: Duration, take value: T) {
   expect @record(sensor, Reading { at: start + after, value }, start + after)
 }
 
@@ -87,7 +87,7 @@ test "a sensor that's out of service gives way at once, and comes back with an e
   sensors.hear(0, 10s, 2)
   expect sensors.samples(start + 10s) == [20]
 
-  expect sensors.put_back(0, start + 15s) == start + 15s
+  expect sensors.put_back(0, start + 15s, Clock.monotonic()) == start + 15s
   expect sensors.samples(start + 15s) == [20]
   sensors.hear(0, 20s, 3)
   expect sensors.samples(start + 20s) == [3]
@@ -99,9 +99,10 @@ test "a reading from while a sensor was out doesn't count if it comes late, or c
   is_late = each(false, true)
   var sensors = two_sensors()
   sensors.take_out(0)
+  asked = Clock.monotonic()
   if not is_late { expect sensors.record(0, dirty, start) }
-  _ = sensors.put_back(0, start + 1s)
-  if is_late { expect sensors.record(0, dirty, start + 2s, took: 2s) }
+  _ = sensors.put_back(0, start + 1s, Clock.monotonic())
+  if is_late { expect sensors.record(0, dirty, start + 2s, asked) }
   expect sensors.record(0, dirty, start + 3s)
   expect sensors.in_use(start + 3s) is none
 
@@ -112,7 +113,30 @@ test "a reading from while a sensor was out doesn't count if it comes late, or c
 test "a sensor that came back isn't silenced when the clocks are set back" {
   var sensors = two_sensors()
   sensors.take_out(0)
-  _ = sensors.put_back(0, start + 20s)
+  _ = sensors.put_back(0, start + 20s, Clock.monotonic())
   for step in 0..4 { sensors.hear(0, 9s * step, step) }
   expect sensors.samples(start + 27s) == [0, 1, 2, 3]
+}
+
+test "a new reading counts even if one from out of service had the same date" {
+  var sensors = two_sensors()
+  sensors.take_out(0)
+  expect not sensors.record(0, Reading { at: start + 1h, value: 1 }, start)
+  _ = sensors.put_back(0, start, Clock.monotonic())
+  sensors.hear(0, 1h, 1)
+  expect sensors.in_use(start + 1h) is none
+  sensors.hear(0, 1h, 2)
+  expect sensors.samples(start + 1h) == [2]
+}
+
+test "the last thousand answers are remembered, and a repeat counts as the latest" {
+  var sensors = two_sensors()
+  sensors.take_out(0)
+  for value in 0..2000 {
+    sensors.hear(0, 0s, value)
+    sensors.hear(0, 0s, -1)
+  }
+
+  kept = sensors.services[0].answers.map(answer => answer.value)
+  expect kept.size == 1000 and kept[0] == 1001 and kept.last_items(2) == [1999, -1]
 }

@@ -65,6 +65,16 @@ pub fn Config.addresses(self, element: Element) -> [Setting] {
   }
 }
 
+// A URL may be listed more than once, or no longer at all.
+pub fn Config.positions(self, element: Element, address: Str) -> List<Size> {
+  var found = List<Size>()
+  for position, listed in @addresses(element) {
+    if listed == address { found.push(position) }
+  }
+
+  found
+}
+
 pub spec fn Config.sets_up<T>(self, sensors: Bank<T>, instrument: Instrument) -> Bool {
   sensors.histories.size == instrument.sensors.size
     and sensors.histories.all(history => history.is_empty())

@@ -121,11 +121,16 @@ fn keep_bulletins(office: Config, take book: Ledger) {
       () => keep_delivering(config.url(office.deliver_to)),
       () => observer.keep_listening(command => { _ = queue.put(events, :typed(command)) }),
     )
+
+    keeper.book.roster.note_answers(office)
   }
 
   // The stop may have cut a save short. Whatever the observer was told of has either been saved, or
   // came with a warning, so there's nothing to add if this fails.
-  if keeper.unsaved_since is not none { _ = queue.try_put(last_copy, keeper.book) }
+  if keeper.unsaved_since is not none or keeper.saved != keeper.book {
+    _ = queue.try_put(last_copy, keeper.book)
+  }
+
   queue.close(last_copy)
 }
 
@@ -171,6 +176,7 @@ fn Keeper.keep(edit self) {
     @advance()
     @start_save()
     @tell_news()
+    @save_answers()
     if @next_parcel() is some(parcel) { @is_delivering = queue.try_put(parcels, parcel) }
     next = tasks.limit_waits(tick, () => queue.pop(events))
   }
@@ -265,6 +271,14 @@ fn Keeper.start_save(edit self) {
 
   if @unsaved_since is none and @saved != @book { @unsaved_since = Clock.monotonic() }
   if @unsaved_since is not none and not @is_saving { @is_saving = queue.try_put(copies, @book) }
+}
+
+// A sensor that's out may have a new answer during every save. So those wait until the disk has
+// caught up and the news is told, or else that might never happen.
+fn Keeper.save_answers(edit self) {
+  if @unsaved_since is not none { return }
+  @book.roster.note_answers(@office)
+  @start_save()
 }
 
 // The observer hears of a change once it's saved, or else with a warning that it isn't.

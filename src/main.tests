@@ -965,6 +965,58 @@ test "an answer that's on its way as its sensor comes back doesn't count, if the
   })
 }
 
+test "each element's answers are kept over a power cut, if the sensor is silent until it's back" {
+  element = each("wind", "visibility", "cloud")
+  with_office(() => {
+    set_up_office(20_000)
+    list_visibility_sensors(["main", "main"])
+    first = start_and_settle()
+    expect answers(first, "out {element} 1", "out of service")
+    Peers.frozen_at = clock_time() + 20s
+    wait(3s)
+    scenarios.power_loss()
+
+    set_peer("main", :down)
+    second = start_keeper()
+    expect answers(second, "in {element} 1", "back in service")
+    set_peer("main", :ok)
+    expect not says(second, 25s, "{element} comes from")
+    for other in ["wind", "visibility", "cloud"] {
+      expect second.stdout().contains("{other} comes from") == (other != element)
+    }
+  })
+}
+
+test "a sensor that's out and has a new answer during each save doesn't hold up the console" {
+  delay = each(300ms, 450ms, 500ms, 700ms)
+  with_office(() => {
+    set_up_office(20_000)
+    program = start_and_settle()
+    expect answers(program, "out visibility 1\nout visibility 2", "out of service")
+    set_disk_fault(:slow(delay))
+    wait(10s)
+    program.type_text("status\n")
+    expect says(program, 2s, "waiting for delivery")
+    expect not program.stdout().contains("NOT SAVED")
+  })
+}
+
+test "sensors that an earlier version saved as out, or as back, still are" {
+  with_office(() => {
+    set_up_office(20_000)
+    absences = [("main", `"2027-03-01T09:00:03Z"`), ("backup", "null")].map(((site, until)) => {
+      address = "{peer_address(site)}/visibility"
+      "\{\"sensor\": \{\"element\": \"visibility\", \"address\": \"{address}\"\}, \"until\": {until}\}"
+    })
+
+    write_file("data/ledger.json", `{"roster": {"absences": [` + absences.join(", ") + "]\}\}")
+    program = start_keeper()
+    expect says(program, 1s, "visibility sensor 2 is out of service")
+    expect not says(program, 2s, "visibility comes from")
+    expect says(program, 3s, "visibility comes from sensor 1")
+  })
+}
+
 test "being out is forgotten once the URL is gone, and covers a URL that's listed twice" {
   with_office(() => {
     set_up_office(20_000)

@@ -6,7 +6,15 @@ import ./console
 import ./feed
 import ./sensors { Element, Sensors }
 
-pub shared port Airfield = Sensors { record, take_out, put_back, in_use, weather }
+pub shared port Airfield = Sensors {
+  record,
+  take_out,
+  put_back,
+  answers,
+  remember,
+  in_use,
+  weather,
+}
 
 // Each poller puts its sensor's kind here, once its first try is over.
 pub shared port FirstTries = queue.Queue<Element> { handle }
@@ -15,13 +23,16 @@ fn first_tries(take request: queue.Request<Element>) -> queue.Response<Element> 
   FirstTries.handle(request)
 }
 
-pub type Poller { element: Element, position: Size, address: Url, is_failing: Bool = false }
+// A URL that's listed twice has one poller, so each of its positions hears all that it answers.
+pub type Poller { element: Element, positions: List<Size>, address: Url, is_failing: Bool = false }
 
 pub fn new_pollers(office: Config) -> List<Poller> {
   var pollers = List<Poller>()
   for element in Element.all {
     for position, address in office.addresses(element) {
-      pollers.push(Poller { element, position, address: config.url(address) })
+      positions = office.positions(element, address)
+      if positions.first() != position { continue }
+      pollers.push(Poller { element, positions, address: config.url(address) })
     }
   }
 
@@ -46,24 +57,27 @@ pub fn wait_for_first_tries(pollers: [Poller]) {
 }
 
 fn Poller.poll(edit self) {
-  name = "{@element} sensor {@position + 1}"
   @take_reading() catch fault {
-    if not @is_failing and not tasks.is_canceled() {
-      console.say("{name} is failing: {fault.reason}")
-    }
+    if not @is_failing and not tasks.is_canceled() { @say("is failing: {fault.reason}") }
 
     @is_failing = true
     return
   }
 
-  if @is_failing { console.say("{name} works again") }
+  if @is_failing { @say("works again") }
   @is_failing = false
+}
+
+fn Poller.say(self, news: Str) {
+  for position in @positions { console.say("{@element} sensor {position + 1} {news}") }
 }
 
 fn Poller.take_reading(self) {
   asked = Clock.monotonic()
   reading = feed.read(@element, @address)
-  if not Airfield.record(@position, reading, Clock.now(), Clock.monotonic() - asked) {
+  now = Clock.now()
+  are_fresh = @positions.map(position => Airfield.record(position, reading, now, asked))
+  if are_fresh.has(false) {
     fail feed.Fault { reason: "its reading is dated {reading.at}" }
   }
 }

@@ -21,11 +21,11 @@ pub fn Sensors.record(
   sensor: Size,
   reading: Reading<Sample>,
   now: Moment,
-  took: Duration = 0s,
+  asked: MonotonicTime = MonotonicTime.distant_future(),
 ) -> Bool {
   // The reading goes to its own sensor with its own time, and the other kinds are left alone.
   claim if reading.value is :wind(value) {
-    @wind.is_after_reading(old @wind, sensor, Reading { at: reading.at, value }, now, took)
+    @wind.is_after_reading(old @wind, sensor, Reading { at: reading.at, value }, now, asked)
   } else {
     identical(@wind, old @wind)
   }
@@ -36,14 +36,14 @@ pub fn Sensors.record(
       sensor,
       Reading { at: reading.at, value },
       now,
-      took,
+      asked,
     )
   } else {
     identical(@visibility, old @visibility)
   }
 
   claim if reading.value is :cloud(value) {
-    @cloud.is_after_reading(old @cloud, sensor, Reading { at: reading.at, value }, now, took)
+    @cloud.is_after_reading(old @cloud, sensor, Reading { at: reading.at, value }, now, asked)
   } else {
     identical(@cloud, old @cloud)
   }
@@ -52,9 +52,9 @@ pub fn Sensors.record(
 
   at = reading.at
   match reading.value {
-    :wind(value) => @wind.record(sensor, Reading { at, value }, now, took)
-    :visibility(value) => @visibility.record(sensor, Reading { at, value }, now, took)
-    :cloud(value) => @cloud.record(sensor, Reading { at, value }, now, took)
+    :wind(value) => @wind.record(sensor, Reading { at, value }, now, asked)
+    :visibility(value) => @visibility.record(sensor, Reading { at, value }, now, asked)
+    :cloud(value) => @cloud.record(sensor, Reading { at, value }, now, asked)
   }
 }
 
@@ -67,11 +67,45 @@ pub fn Sensors.take_out(edit self, element: Element, sensor: Size) {
 }
 
 // Returns the time that the sensor's readings have to be dated after.
-pub fn Sensors.put_back(edit self, element: Element, sensor: Size, now: Moment) -> Moment {
+pub fn Sensors.put_back(
+  edit self,
+  element: Element,
+  sensor: Size,
+  now: Moment,
+  back_at: MonotonicTime,
+) -> Moment {
   match element {
-    :wind => @wind.put_back(sensor, now)
-    :visibility => @visibility.put_back(sensor, now)
-    :cloud => @cloud.put_back(sensor, now)
+    :wind => @wind.put_back(sensor, now, back_at)
+    :visibility => @visibility.put_back(sensor, now, back_at)
+    :cloud => @cloud.put_back(sensor, now, back_at)
+  }
+}
+
+// What a sensor has answered while it was out of service, oldest first.
+pub fn Sensors.answers(self, element: Element, sensor: Size) -> List<Reading<Sample>> {
+  match element {
+    :wind => @wind.services[sensor].answers.map(each => Reading {
+      at: each.at,
+      value: Sample.wind(each.value),
+    })
+    :visibility => @visibility.services[sensor].answers.map(each => Reading {
+      at: each.at,
+      value: Sample.visibility(each.value),
+    })
+    :cloud => @cloud.services[sensor].answers.map(each => Reading {
+      at: each.at,
+      value: Sample.cloud(each.value),
+    })
+  }
+}
+
+// Gives back one of those from an earlier run.
+pub fn Sensors.remember(edit self, sensor: Size, reading: Reading<Sample>) {
+  at = reading.at
+  match reading.value {
+    :wind(value) => @wind.remember(sensor, Reading { at, value })
+    :visibility(value) => @visibility.remember(sensor, Reading { at, value })
+    :cloud(value) => @cloud.remember(sensor, Reading { at, value })
   }
 }
 
