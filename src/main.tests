@@ -317,6 +317,22 @@ test "a damaged ledger is reported, and left as it is" {
   })
 }
 
+test "a folder that can't be used is refused at the start" {
+  (path, contents, message) = each(
+    ("kept/ledger.json", "", "ledger"),
+    ("kept/ledger.json", "[]", "ledger"),
+    ("kept/ledger.json/note.txt", "x", "ledger"),
+    ("kept", "x", "folder"),
+  )
+
+  // The simulated machine has a folder named data already.
+  with_office(() => {
+    write_file(path, contents)
+    outcome = run_command("office.json kept")
+    expect outcome.exit_code == 1 and outcome.stdout.is_empty() and outcome.stderr.contains(message)
+  })
+}
+
 test "bulletins are issued while the receiver fails, and arrive in order once it's back" {
   fault: scenarios.PeerResponse = each(:down, :stall, :status(503), :status(401), :late(2s))
   with_office(() => {
