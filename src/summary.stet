@@ -110,9 +110,9 @@ pub spec fn headroom(sample: Sky) -> Int { sample.ceiling() else Int.max_value()
 // A lower ceiling is worse. Between equal ones the first layer that differs decides, and a sky that
 // runs out of layers first is the better.
 fn is_worse(one: Sky, other: Sky) -> Bool {
-  if one.ceiling() != other.ceiling() {
-    return (one.ceiling() else Int.max_value()) < (other.ceiling() else Int.max_value())
-  }
+  ceiling = one.ceiling() else Int.max_value()
+  other_ceiling = other.ceiling() else Int.max_value()
+  if ceiling != other_ceiling { return ceiling < other_ceiling }
 
   for at, layer in one.layers {
     rival = other.layers.get(at) else return true
