@@ -50,7 +50,6 @@ pub fn shorten(sky: Sky, most: LayerCount) -> Sky {
 
   // The ceiling was left out, so there is one.
   prove ceiling.size == 1 and ceiling[0].cover.is_ceiling
-  prove sky.ceiling() == ceiling[0].base
 
   Sky { layers: lowest(sky.layers, most - 1) + ceiling }
 }

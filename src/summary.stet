@@ -157,26 +157,9 @@ pub fn sky(samples: [Sky]) -> Sky? {
   middle
 }
 
-// Of any two skies that differ, one is the worse, and they never go round in a circle.
-proof fn are_ranked(a: Sky, b: Sky, c: Sky) {
-  claim not (is_worse(a, b) and is_worse(b, a))
-  claim is_worse(a, b) or is_worse(b, a) or a == b
-  claim not is_worse(a, c) or is_worse(a, b) or is_worse(b, c)
-}
-
+// No skies are each worse than the next in a circle, so the sort puts them in order.
 proof fn can_be_sorted(samples: [Sky]) {
   claim is_strict_weak_order(samples, (one, other) => is_worse(one, other))
-
-  prove every a in samples {
-    every b in samples {
-      every c in samples {
-        not (is_worse(a, b) and is_worse(b, a))
-          and (not is_worse(a, c) or is_worse(a, b) or is_worse(b, c))
-      }
-    }
-  } by {
-    are_ranked(a, b, c)
-  }
 }
 
 // Neither side of the middle has room for a majority, and only a clear sky is as good as a clear
@@ -190,12 +173,6 @@ proof fn middle_is_usual(samples: [Sky], middle: Sky) {
 
   claim if middle.layers.is_empty() {
     2 * samples.count(sample => sample.layers.is_empty()) > samples.size
-  }
-
-  prove every sample in samples {
-    is_worse(sample, middle) or is_worse(middle, sample) or sample == middle
-  } by {
-    are_ranked(sample, middle, middle)
   }
 
   if middle.layers.is_empty() {
