@@ -48,8 +48,8 @@ When an `out` leaves its element with no fresh sensor in service, that element's
 overrules nothing from then. So a sensor that comes back still dirty ends the hold, just as real fog does.
 
 Holds and sensors out of service survive a restart, and the console repeats them at each start and with
-each routine draft. Such a sensor is known by its URL, which is saved in the folder. So is what it
-answers while it's out, so that a repeat of that doesn't count once it's back, however it's dated.
+each routine draft. Such a sensor is known by its URL, which is saved in the folder. So are its
+last 1,000 answers while it's out, so that a repeat of one doesn't count once it's back, however it's dated.
 
 ## The config
 [demo/office.json](demo/office.json) is an example, with short times.

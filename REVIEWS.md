@@ -1,4 +1,6 @@
 # Reviews
+Bugs 2, 3, 4, 7, 9 and 10 are open. Bugs 1, 5, 6 and 8 have been fixed, and so have two of the gaps: the
+overcast sky with no ceiling, and the hold that hid fog once its sensor was clean.
 
 ## 2027-01-08, of 97a2c5e
 I ran the built program in real time, against pretend sensors and a pretend receiver. Unless a case
