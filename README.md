@@ -85,7 +85,7 @@ The keeper takes a *look* at the weather about once a second. A reading is *fres
 `stale_after`, and is dated at most 5 s ahead.
 
 The proofs start from readings that are already rounded: wind to the nearest knot, and cloud down to
-100 ft. So the mean wind can be a knot off: 23.6 kt and 24.6 kt make 25 kt.
+100 ft.
 
 Proved, of the functions that decide, for any weather and time that they're given:
 - **The config.** The limits that are watched are exactly the config's, and its schedule, windows,
@@ -137,15 +137,13 @@ Proved, of the functions that decide, for any weather and time that they're give
   for delivery is the first in the outbox as last saved, and it counts as answered only after a 2xx, a
   400, a 413 or a 422.
 
-The proofs stop at those functions, and none spans a restart. A restart empties the sensors' windows, so
-the first look has just one reading from each. If that's a lull between gusts, a hold stops overruling the
-gust limit, and the next gust ends it.
+The proofs stop at those functions, and none spans a restart.
 
 These are only tested:
 - the loop that gives those functions the time, the readings and the commands, takes the looks, and
   hands bulletins over to be delivered and retried
 - that bulletins and their numbers survive a restart
-- that a second copy is kept out of the folder, though it isn't if the folder is replaced while in use
+- that a second copy is kept out of the folder
 - that a failing or hung disk holds up no draft, and that the observer is warned of what isn't saved
 - reading the config, the sensors' replies and the commands, and rounding the readings
 - that `out` and `in` reach the sensor that they name, and that they and the holds survive a restart
@@ -165,5 +163,37 @@ backlog and a console that nobody reads. If strace is installed, it's also run w
 that a save makes, and in the console's file. The config's ranges and the saved bulletins' numbering are
 checked at each start. That an answer is for the first bulletin in the outbox is checked each time.
 
-[NOTES.md](NOTES.md) has the open questions and the finer rules, and [REVIEWS.md](REVIEWS.md) has the
-known bugs.
+[NOTES.md](NOTES.md) has the finer rules.
+
+## Known limits
+
+### Sensors and their readings
+- A sensor that reads once a minute needs a `stale_after` above the default. Otherwise it's stale for a few
+  seconds of each minute, which can leave its value out of a bulletin, and starts an improvement's time again.
+- A layer of 0 or 9 oktas fails the whole reading, though 9 is the usual code for an obscured sky.
+- The mean wind can be a knot off, because each reading is rounded first. Readings of 23.6 kt and 24.6 kt
+  make 25 kt, and so draft a special for a limit of 25 that neither reached.
+- A wind of which exactly half cancels out is variable (VRB) from only some directions. Two readings of 20 kt
+  make `VRB20KT` from 30° and 150°, but `21020KT` from 150° and 270°.
+- Only a sensor's last 1,000 different answers from while it was out of service are remembered. An older one
+  can count if the sensor goes back to it while it's fresh, and it's dated after `in` or the clock has been
+  set back.
+
+### Restarts, pauses and the clock
+- A restart can end a hold although the sensors show nothing new. It empties their windows, so the keeper
+  starts with one reading from each. If that's a lull between gusts, the hold stops overruling the gust
+  limit. The next gust then ends it, and is drafted.
+- A routine bulletin that's drafted just after the program was suspended can have every value missing,
+  because the sensors haven't been read again yet.
+- After the clock is set back, a dead sensor's last reading can be fresh again. It then displaces the working
+  backup, and can go out in a special.
+- If a bulletin is drafted and issued while the clock is days ahead, those before it can no longer be
+  corrected, even once the clock is put right.
+
+### Delivery and the folder
+- The receiver has 10 s to answer, and that can't be set. One that always takes longer gets the first
+  bulletin over and over, and no other.
+- A failing disk holds up the delivery even of bulletins that are already saved.
+- A stop that loses what's unsaved still exits with 0.
+- If the folder is replaced while it's in use, as in restoring a backup, a second copy of the program can
+  start on it. The two can then send different texts under one number, with one `Idempotency-Key`.
