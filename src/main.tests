@@ -1698,3 +1698,44 @@ test "a bulletin has the middle one of the window's skies, wherever the window s
     expect says(start_keeper(), 17s, "issued 2: METAR EGXX 010900Z AUTO 27008KT 9999 {cloud}=")
   })
 }
+
+test "sending a held special takes the waiting routine with it, and a hold is released only once" {
+  with_office(() => {
+    set_up_office(20_000, amend_time: 10s)
+    program = start_keeper()
+    expect says(program, 2s, "draft 1")
+    expect answers(program, "hold 10m 0300 BKN002", "draft 2")
+    expect answers(program, "send 2", "delivered bulletin 2")
+    expect Peers.received.keys() == [(1, 0), (2, 0)]
+    expect Peers.received.values()
+      == ["METAR EGXX 010900Z AUTO 27008KT 9999 SCT025=", "SPECI EGXX 010900Z 27008KT 0300 BKN002="]
+
+    expect answers(program, "release cloud", "Z cloud is no longer held: released\n")
+    expect answers(program, "release cloud", "Z refused: that element isn't held\n")
+  })
+}
+
+test "a URL that's listed twice is named under both of its numbers, in order and once each" {
+  with_office(() => {
+    set_up_office(20_000)
+    list_visibility_sensors(["main", "backup", "main"])
+    program = start_and_settle()
+    seen = program.stdout().size
+    expect answers(program, "out visibility 3", "visibility comes from sensor 2")
+    expect answers(program, "in visibility 1", "back in service")
+    wait(3s)
+    set_peer("main", :status(503))
+    wait(10s)
+    expect lines_since(program, seen).filter(line => line.starts_with("visibility")) == [
+      "visibility sensor 1 is out of service",
+      "visibility sensor 3 is out of service",
+      "visibility comes from sensor 2",
+      "visibility sensor 1 is back in service",
+      "visibility sensor 3 is back in service",
+      "visibility comes from sensor 1",
+      "visibility sensor 1 is failing: it answered 503",
+      "visibility sensor 3 is failing: it answered 503",
+      "visibility comes from sensor 2",
+    ]
+  })
+}
