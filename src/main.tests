@@ -17,9 +17,7 @@ shared type World {
   gust: Int? = none,  // It lasts for one reading.
   metres: Int = 20_000,
   backup_metres: Int = 7000,
-  oktas: Int = 6,
-  feet: Int = 2500,
-  skies: List<Layers> = [],  // The sensor reads each in turn, in place of that one layer.
+  skies: List<Layers> = [[(6, 2500)]],  // These are read in turn too.
   cloud_readings: Size = 0,
   frozen_at: Moment? = none,
   keys: Set<Text> = Set(),
@@ -48,7 +46,7 @@ fn World.set(edit self, measure: Measure, value: Int) {
     :wind_knots => @knots = [value]
     :gust_knots => @gust = value
     :visibility_metres => @metres = value
-    :ceiling_feet => @feet = value
+    :ceiling_feet => @skies = [[(6, value)]]
   }
 }
 
@@ -59,13 +57,8 @@ fn World.read_knots(edit self) -> Int {
 }
 
 fn World.read_layers(edit self) -> Text {
+  layers = @skies[@cloud_readings % @skies.size]
   @cloud_readings += 1
-  layers: Layers = if @skies.is_empty() {
-    [(@oktas, @feet)]
-  } else {
-    @skies[@cloud_readings % @skies.size]
-  }
-
   layers.map(((oktas, feet)) => "\{\"oktas\": {oktas}, \"feet\": {feet}\}").join(", ")
 }
 
@@ -221,7 +214,7 @@ test "when a site fails, its backup is used, and what has none is missing" {
     if fault is some(response) {
       set_peer("main", response)
     } else {
-      Peers.frozen_at = Moment.from_ms(scenarios.checkpoint().at)
+      Peers.frozen_at = clock_time()
     }
 
     expect says(program, 30s, "visibility comes from sensor 2")
@@ -778,7 +771,7 @@ fn set_up_office(metres: Int, visibility_window: Duration = 1s, amend_time: Dura
     config.replace(`"gust_knots": [35], `, "").replace("[800]", "[800, 1500]"),
   )
   Peers.knots = [8]
-  Peers.oktas = 4
+  Peers.skies = [[(4, 2500)]]
   set_visibility(metres)
 }
 
@@ -842,17 +835,23 @@ test "what a sensor reads while it's cleaned isn't reported once it's back" {
   })
 }
 
+// Returns just after `in`. The main sensor still repeats the 50 m that it read while it was out.
+fn start_with_a_repeat(ahead: Duration) -> HostProcess {
+  set_up_office(20_000)
+  change_config(`"2s"`, `"1m"`)
+  program = start_and_settle()
+  expect answers(program, "out visibility 1", "out of service")
+  Peers.metres = 50
+  Peers.frozen_at = clock_time() + ahead
+  wait(2s)
+  expect answers(program, "in visibility 1", "back in service")
+  program
+}
+
 test "a sensor that's back doesn't count while it repeats a reading, even after a restart" {
   (ahead, is_restarted) = (each(0s, 4s), each(false, true))
   with_office(() => {
-    set_up_office(20_000)
-    change_config(`"2s"`, `"1m"`)
-    first = start_and_settle()
-    expect answers(first, "out visibility 1", "out of service")
-    Peers.metres = 50
-    Peers.frozen_at = Moment.from_ms(scenarios.checkpoint().at) + ahead
-    wait(2s)
-    expect answers(first, "in visibility 1", "back in service")
+    first = start_with_a_repeat(ahead)
     if is_restarted { first.signal(:kill) }
     program = if is_restarted { start_keeper() } else { first }
     expect not says(program, 10s, "draft 2")
@@ -863,25 +862,12 @@ test "a sensor that's back doesn't count while it repeats a reading, even after 
   })
 }
 
-// Returns 2 s after `in`. The main sensor still repeats the 50 m that it read while it was out.
-fn start_with_a_repeat(ahead: Duration) -> HostProcess {
-  set_up_office(20_000)
-  change_config(`"2s"`, `"1m"`)
-  program = start_and_settle()
-  expect answers(program, "out visibility 1", "out of service")
-  Peers.metres = 50
-  Peers.frozen_at = clock_time() + ahead
-  wait(2s)
-  expect answers(program, "in visibility 1", "back in service")
-  wait(2s)
-  program
-}
-
 test "a repeat from out of service doesn't count once the clock reaches its date" {
   (ahead, set_back) = each((20s, 0s), (0s, 20s), (20s, 20s), (-90s, 1m))
   is_restarted = each(false, true)
   with_office(() => {
     first = start_with_a_repeat(ahead)
+    wait(2s)
     if is_restarted { first.signal(:kill) }
     scenarios.move_clock(-set_back)
     program = if is_restarted { start_keeper() } else { first }
@@ -892,6 +878,7 @@ test "a repeat from out of service doesn't count once the clock reaches its date
 test "a wild date from out of service doesn't keep out the sensor's next reading" {
   with_office(() => {
     program = start_with_a_repeat(24h * 365)
+    wait(2s)
     Peers.frozen_at = none
     Peers.metres = 400
     expect says(program, 2s, "SPECI EGXX 010900Z AUTO 27008KT 0400 SCT025=")
@@ -1306,7 +1293,7 @@ test "an answer that's on its way as its sensor comes back doesn't count, whatev
       sim.set_max_delay(10ms)
       set_peer("main", :slow(3s))
       Peers.metres = 50
-      Peers.frozen_at = Moment.from_ms(scenarios.checkpoint().at) + 5s
+      Peers.frozen_at = clock_time() + 5s
       wait(each(1.5s, 3s, 3.5s))
       program.type_text("in visibility 1\n")
       wait(1s)
@@ -1372,7 +1359,8 @@ type Action =
 
 type Actions = List<Action> where it.size <= 14
 
-// What the ticket says of visibility, one action at a time. A short hold lasts for three actions.
+// Which visibility a draft should have after each action, by the rules for backups, sensors out of
+// service and holds. A short hold lasts for three actions.
 type Model {
   order: List<Site> = [:main, :backup],
   readings: List<Air?> = [:mist, :clear],
@@ -1505,7 +1493,7 @@ test "most_cloud_layers is a whole number from 1 to 6" {
   })
 }
 
-const five_layers = [(8, 8000), (1, 300), (6, 1200), (3, 700), (7, 2500)]
+const five_layers: Layers = [(8, 8000), (1, 300), (6, 1200), (3, 700), (7, 2500)]
 
 // Sets up a quick office under this sky, with a routine bulletin each minute.
 fn set_up_cloud(layers: [(Int, Int)], most: Int? = none, ceiling_feet: [Int] = []) {
@@ -1519,15 +1507,15 @@ fn set_up_cloud(layers: [(Int, Int)], most: Int? = none, ceiling_feet: [Int] = [
 }
 
 test "a bulletin has the sensor's lowest layers" {
-  tied = [(1, 500), (2, 1000), (2, 2000), (4, 2050)]
-  (layers, most, cloud): (List<(Int, Int)>, Int?, Str) = each(
-    (five_layers.list(), none, "FEW003 SCT007 BKN012"),
-    (five_layers.list(), 2, "FEW003 BKN012"),
-    (five_layers.list(), 4, "FEW003 SCT007 BKN012 BKN025"),
-    (five_layers.list(), 5, "FEW003 SCT007 BKN012 BKN025 OVC080"),
-    (five_layers.list(), 6, "FEW003 SCT007 BKN012 BKN025 OVC080"),
-    (tied.list(), none, "FEW005 FEW010 SCT020"),
-    (tied.list(), 1, "FEW005"),
+  tied: Layers = [(1, 500), (2, 1000), (2, 2000), (4, 2050)]
+  (layers, most, cloud): (Layers, Int?, Str) = each(
+    (five_layers, none, "FEW003 SCT007 BKN012"),
+    (five_layers, 2, "FEW003 BKN012"),
+    (five_layers, 4, "FEW003 SCT007 BKN012 BKN025"),
+    (five_layers, 5, "FEW003 SCT007 BKN012 BKN025 OVC080"),
+    (five_layers, 6, "FEW003 SCT007 BKN012 BKN025 OVC080"),
+    (tied, none, "FEW005 FEW010 SCT020"),
+    (tied, 1, "FEW005"),
     ([], 1, "NCD"),
   )
 
@@ -1611,7 +1599,7 @@ test "the sensor's cloud is shortened while something else is held" {
   })
 }
 
-fn thin_layers_under(ceiling_feet: Int) -> List<(Int, Int)> {
+fn thin_layers_under(ceiling_feet: Int) -> Layers {
   [(1, 100), (2, 200), (3, 300), (6, ceiling_feet)]
 }
 
