@@ -5,6 +5,7 @@ import server/scenarios {
 }
 import sim
 import ./limits { Measure }
+import ./scenes/office { Limits, Office, gust_and_fog_limits, slow_office, write_config }
 
 with scenarios, Peers = World {}
 
@@ -78,27 +79,8 @@ World is Peers {
   }
 }
 
-fn office_config() -> Text {
-  main_site = peer_address("main")
-  backup_site = peer_address("backup")
-  """
-    \{
-      "station": "EGXX",
-      "deliver_to": "{peer_address("receiver")}/bulletins",
-      "wind": \{"sensors": ["{main_site}/wind"]\},
-      "visibility": \{"sensors": ["{main_site}/visibility", "{backup_site}/visibility"], "window": "1s"\},
-      "cloud": \{"sensors": ["{main_site}/cloud"], "window": "1s"\},
-      "limits": \{"wind_knots": [25], "gust_knots": [35], "visibility_metres": [800, 1500], "ceiling_feet": [500]\},
-      "routine_every": "5m",
-      "amend_time": "20s",
-      "improvement_time": "1m",
-      "stale_after": "25s"
-    \}
-    """
-}
-
-fn with_office(scene: fn()) {
-  scenarios.run(main, autostart: false, files: [("office.json", office_config())], scene)
+fn with_office(office: Office, scene: fn()) {
+  scenarios.run(main, autostart: false, files: [("office.json", office.config())], scene)
 }
 
 fn start_keeper() -> HostProcess { start_command("office.json data") }
@@ -108,38 +90,39 @@ fn says(program: HostProcess, within: Duration, text: Str) -> Bool {
 }
 
 test "a mistake in the config is named" {
-  (right, wrong, message) = each(
-    (`"EGXX"`, `"Heathrow"`, "four capital letters"),
-    (`"5m"`, `"7m"`, "must divide a day"),
-    (`"5m"`, `"0s"`, "from 1s to 24h"),
-    (`"5m"`, `"5m", "routine_offset": "-1m"`, "routine_offset must"),
-    (`"20s"`, `"5m"`, "amend_time must"),
-    (`"25s"`, `"10s"`, "poll_every must be less than stale_after"),
-    ("http://", "ftp://", "http or https URL"),
-    ("ceiling_feet", "cieling_feet", "cieling_feet"),
-    ("800", "-800", "visibility_metres"),
-    ("[35]", "[35, 0]", "gust_knots"),
-    (`"1m"`, `"0s"`, "improvement_time"),
+  (field, value, message) = each(
+    ("station", `"Heathrow"`, "four capital letters"),
+    ("routine_every", `"7m"`, "must divide a day"),
+    ("routine_every", `"0s"`, "from 1s to 24h"),
+    ("routine_offset", `"-1m"`, "routine_offset must"),
+    ("amend_time", `"5m"`, "amend_time must"),
+    ("stale_after", `"10s"`, "poll_every must be less than stale_after"),
+    ("deliver_to", `"ftp://receiver.invalid/b"`, "deliver_to must be an http or https URL"),
+    ("wind", `{"sensors": ["ftp://sensors.invalid/wind"]}`, "http or https URL"),
+    ("limits", `{"cieling_feet": [500]}`, "cieling_feet"),
+    ("limits", `{"visibility_metres": [-800, 1500]}`, "visibility_metres"),
+    ("limits", `{"gust_knots": [35, 0]}`, "gust_knots"),
+    ("improvement_time", `"0s"`, "improvement_time"),
   )
 
-  with_office(() => {
-    write_file("office.json", office_config().replace(right, wrong))
+  with_office(slow_office, () => {
+    write_config(slow_office, [(field, value)])
     outcome = run_command("office.json data")
     expect outcome.exit_code == 2 and outcome.stdout.is_empty() and outcome.stderr.contains(message)
   })
 }
 
 test "an offset that's less than a microsecond short of the period is refused" {
-  with_office(() => {
-    times = `"5.2734375s", "routine_offset": "5.2734374s"`
-    write_file("office.json", office_config().replace(`"5m"`, times).replace(`"20s"`, `"1s"`))
+  with_office(slow_office, () => {
+    times = [("routine_every", `"5.2734375s"`), ("routine_offset", `"5.2734374s"`)]
+    write_config(Office { ..slow_office, amend_time: 1s }, times)
     outcome = run_command("office.json data")
     expect outcome.exit_code == 2 and outcome.stderr.contains("routine_offset must")
   })
 }
 
 test "bulletins follow the schedule and the fog, with no observer" {
-  with_office(() => {
+  with_office(slow_office, () => {
     program = start_keeper()
     program.close_input()
     expect says(program, 22s, "issued 1: METAR EGXX 010900Z AUTO 27012KT 9999 BKN025=")
@@ -172,9 +155,8 @@ test "each kind of limit in the config gets a special when it's crossed, and whe
     (Measure.ceiling_feet, 500, 499, "27012KT 9999 BKN004", "0901Z AUTO 27012KT 9999 BKN005"),
   )
 
-  with_office(() => {
-    // The wind's window holds two readings.
-    write_file("office.json", office_config().replace(`/wind"]`, `/wind"], "window": "15s"`))
+  // The wind's window holds two readings.
+  with_office(Office { ..slow_office, wind_window: 15s }, () => {
     program = start_keeper()
     expect says(program, 2s, "draft 1")
     Peers.set(measure, near)
@@ -196,8 +178,7 @@ fn draft_times(program: HostProcess) -> List<Text> {
 }
 
 test "routine bulletins are drafted at the minutes that the offset gives, and at no others" {
-  with_office(() => {
-    write_file("office.json", office_config().replace(`"5m"`, `"5m", "routine_offset": "2m"`))
+  with_office(Office { ..slow_office, routine_offset: 2m }, () => {
     program = start_keeper()
     wait(8m)
     expect draft_times(program) == ["09:00:00", "09:02:00", "09:07:00"]
@@ -208,7 +189,7 @@ test "routine bulletins are drafted at the minutes that the offset gives, and at
 
 test "when a site fails, its backup is used, and what has none is missing" {
   fault: scenarios.PeerResponse? = each(none, :down, :stall, :status(500))
-  with_office(() => {
+  with_office(slow_office, () => {
     program = start_keeper()
     wait(1m)
     if fault is some(response) {
@@ -227,8 +208,7 @@ test "when a site fails, its backup is used, and what has none is missing" {
 }
 
 test "a backup that hangs at the start doesn't make the working sensors look stale" {
-  with_office(() => {
-    write_file("office.json", office_config().replace(`"25s"`, `"4s", "poll_every": "1s"`))
+  with_office(Office { ..slow_office, poll_every: 1s, stale_after: 4s }, () => {
     set_peer("backup", :stall)
     expect says(start_keeper(), 27s, "issued 1: METAR EGXX 010900Z AUTO 27012KT 9999 BKN025=")
   })
@@ -239,8 +219,7 @@ test "whatever one site does, from whenever, the other's sensors are read on tim
     each(("main", "backup", "/////KT 7000 //////"), ("backup", "main", "27012KT 9999 BKN025"))
   fault: scenarios.PeerResponse = each(:down, :drop, :stall, :slow(6s), :status(500))
   is_from_start = each(true, false)
-  with_office(() => {
-    write_file("office.json", office_config().replace(`"25s"`, `"2s", "poll_every": "1s"`))
+  with_office(Office { ..slow_office, poll_every: 1s, stale_after: 2s }, () => {
     if is_from_start { set_peer(broken, fault) }
     since = scenarios.checkpoint()
     program = start_keeper()
@@ -256,7 +235,7 @@ test "whatever one site does, from whenever, the other's sensors are read on tim
 }
 
 test "a sensor that talks nonsense gives way to its backup, whose good news has to last" {
-  with_office(() => {
+  with_office(slow_office, () => {
     Peers.metres = 400
     program = start_keeper()
     expect says(program, 2s, "draft 1")
@@ -269,7 +248,7 @@ test "a sensor that talks nonsense gives way to its backup, whose good news has 
 }
 
 test "after a restart, a draft goes out and changes are judged against it" {
-  with_office(() => {
+  with_office(slow_office, () => {
     Peers.metres = 400
     first = start_keeper()
     expect says(first, 2s, "draft 1")
@@ -282,7 +261,7 @@ test "after a restart, a draft goes out and changes are judged against it" {
 }
 
 test "after a long stop, one routine bulletin is drafted, with the time that it was observed" {
-  with_office(() => {
+  with_office(slow_office, () => {
     first = start_keeper()
     expect says(first, 22s, "issued 1")
     first.signal(:kill)
@@ -295,7 +274,7 @@ test "after a long stop, one routine bulletin is drafted, with the time that it 
 }
 
 test "a second copy refuses to start" {
-  with_office(() => {
+  with_office(slow_office, () => {
     expect says(start_keeper(), 2s, "draft 1")
     outcome = run_command("office.json data")
     expect outcome.exit_code == 1 and outcome.stderr.contains("another copy")
@@ -303,7 +282,7 @@ test "a second copy refuses to start" {
 }
 
 test "a damaged ledger is reported, and left as it is" {
-  with_office(() => {
+  with_office(slow_office, () => {
     write_file("data/ledger.json", `{"drafts": [`)
     expect run_command("office.json data").exit_code == 1
     expect read_file("data/ledger.json") == `{"drafts": [`
@@ -319,7 +298,7 @@ test "a folder that can't be used is refused at the start" {
   )
 
   // The simulated machine has a folder named data already.
-  with_office(() => {
+  with_office(slow_office, () => {
     write_file(path, contents)
     outcome = run_command("office.json kept")
     expect outcome.exit_code == 1 and outcome.stdout.is_empty() and outcome.stderr.contains(message)
@@ -328,7 +307,7 @@ test "a folder that can't be used is refused at the start" {
 
 test "bulletins are issued while the receiver fails, and arrive in order once it's back" {
   fault: scenarios.PeerResponse = each(:down, :stall, :status(503), :status(401), :late(2s))
-  with_office(() => {
+  with_office(slow_office, () => {
     set_peer("receiver", fault)
     program = start_keeper()
     expect says(program, 22s, "issued 1")
@@ -345,7 +324,7 @@ test "bulletins are issued while the receiver fails, and arrive in order once it
 }
 
 test "the pauses between tries double up to 30 s, and the tries go on" {
-  with_office(() => {
+  with_office(slow_office, () => {
     set_peer("receiver", :status(503))
     since = scenarios.checkpoint()
     _program = start_keeper()
@@ -356,7 +335,7 @@ test "the pauses between tries double up to 30 s, and the tries go on" {
 }
 
 test "a rejected bulletin is reported, and doesn't hold up the next" {
-  with_office(() => {
+  with_office(slow_office, () => {
     set_peer("receiver", :status(422))
     since = scenarios.checkpoint()
     program = start_keeper()
@@ -368,7 +347,7 @@ test "a rejected bulletin is reported, and doesn't hold up the next" {
 }
 
 test "while the disk is full the observer is warned, and delivery waits" {
-  with_office(() => {
+  with_office(slow_office, () => {
     program = start_keeper()
     expect says(program, 2s, "draft 1")
     set_disk_fault(:full)
@@ -380,7 +359,7 @@ test "while the disk is full the observer is warned, and delivery waits" {
 }
 
 test "while the disk hangs the observer is warned, fog is drafted, and delivery waits" {
-  with_office(() => {
+  with_office(slow_office, () => {
     program = start_keeper()
     expect says(program, 2s, "draft 1")
     set_disk_fault(:stalled("data"))
@@ -400,7 +379,7 @@ test "while the disk hangs the observer is warned, fog is drafted, and delivery 
 
 test "whatever the disk does, the observer sees each draft in time, and it arrives in the end" {
   fault: scenarios.DiskFault = each(:full, :error, :stalled("data"))
-  with_office(() => {
+  with_office(slow_office, () => {
     program = start_keeper()
     expect says(program, 2s, "draft 1")
 
@@ -429,7 +408,7 @@ test "whatever the disk does, the observer sees each draft in time, and it arriv
 
 test "a stop waits a few seconds for a disk that hangs, and saves everything if it comes back" {
   is_back = each(true, false)
-  with_office(() => {
+  with_office(slow_office, () => {
     first = start_keeper()
     expect says(first, 2s, "draft 1")
     set_disk_fault(:stalled("data"))
@@ -448,7 +427,7 @@ test "a stop waits a few seconds for a disk that hangs, and saves everything if 
 }
 
 test "bulletins go out with no console at all" {
-  with_office(() => {
+  with_office(slow_office, () => {
     program = start_keeper()
     program.close_input()
     program.close_output()
@@ -463,7 +442,7 @@ fn answers(program: HostProcess, command: Str, reply: Str) -> Bool {
 }
 
 test "the observer amends, sends and corrects a bulletin" {
-  with_office(() => {
+  with_office(slow_office, () => {
     program = start_keeper()
     expect says(program, 2s, "draft 1")
     expect answers(program, "amend 1 8000 fog", "refused: FOG")
@@ -481,7 +460,7 @@ test "the observer amends, sends and corrects a bulletin" {
 }
 
 test "a bulletin doesn't wait for an observer who's still typing" {
-  with_office(() => {
+  with_office(slow_office, () => {
     program = start_keeper()
     program.type_text("amend 1 80")
     expect says(program, 22s, "delivered bulletin 1")
@@ -491,7 +470,7 @@ test "a bulletin doesn't wait for an observer who's still typing" {
 }
 
 test "an amendment at the last moment, as fog arrives, is either sent or refused" {
-  with_office(() => {
+  with_office(slow_office, () => {
     program = simulate(only: [], () => {
       started = start_keeper()
       wait(15s)
@@ -511,7 +490,7 @@ test "an amendment at the last moment, as fog arrives, is either sent or refused
 }
 
 test "corrections that are waiting survive a power cut, and the next takes the next number" {
-  with_office(() => {
+  with_office(slow_office, () => {
     set_peer("receiver", :down)
     first = start_keeper()
     expect says(first, 22s, "issued 1")
@@ -531,7 +510,7 @@ test "corrections that are waiting survive a power cut, and the next takes the n
 
 // With no `faults` to replay, it tries them all.
 fn check_that_what_was_seen_arrives(faults: Str = "") {
-  with_office(() => {
+  with_office(slow_office, () => {
     first = simulate(replay: faults, () => {
       program = start_command("office.json data", piped_input: "send 1\ncorrect 1 8000\n")
       wait(2s)
@@ -565,35 +544,8 @@ test "nothing is shown as issued if the warning that it isn't saved is lost" {
   )
 }
 
-// An office whose times are a few seconds, with one limit on visibility and one on gusts.
-fn quick_config(
-  wind_window: Duration = 1s,
-  visibility_window: Duration = 1s,
-  amend_time: Duration = 1s,
-) -> Text {
-  main_site = peer_address("main")
-  backup_site = peer_address("backup")
-  """
-    \{
-      "station": "EGXX",
-      "deliver_to": "{peer_address("receiver")}/bulletins",
-      "wind": \{"sensors": ["{main_site}/wind"], "window": "{wind_window}"\},
-      "visibility": \{
-        "sensors": ["{main_site}/visibility", "{backup_site}/visibility"],
-        "window": "{visibility_window}"
-      \},
-      "cloud": \{"sensors": ["{main_site}/cloud"], "window": "1s"\},
-      "limits": \{"gust_knots": [35], "visibility_metres": [800]\},
-      "amend_time": "{amend_time}",
-      "improvement_time": "3s",
-      "poll_every": "1s", "stale_after": "2s"
-    \}
-    """
-}
-
 test "a sensor that comes back in fog doesn't report the clear air from before it failed" {
-  with_office(() => {
-    write_file("office.json", quick_config(visibility_window: 30s))
+  with_office(Office { limits: gust_and_fog_limits, visibility_window: 30s }, () => {
     Peers.backup_metres = 400
     program = start_keeper()
     wait(25s)
@@ -618,8 +570,7 @@ test "a gust limit counts a peak, however near it is to the mean" {
     ([31, 31, 31, 31], [30, 30, 30, 34], "27031KT"),
   )
 
-  with_office(() => {
-    write_file("office.json", quick_config(wind_window: 4s))
+  with_office(Office { limits: gust_and_fog_limits, wind_window: 4s }, () => {
     Peers.knots = before
     _program = start_keeper()
     wait(7.5s)
@@ -629,9 +580,10 @@ test "a gust limit counts a peak, however near it is to the mean" {
   })
 }
 
-// Returns as SPECI 2 is drafted with 9999, after METAR 1 with 0400. It will wait for 10 s.
+const patient_office = Office { limits: gust_and_fog_limits, amend_time: 10s }
+
+// Returns as SPECI 2 is drafted with 9999, after METAR 1 with 0400.
 fn start_with_good_news() -> HostProcess {
-  write_file("office.json", quick_config(amend_time: 10s))
   Peers.metres = 400
   program = start_keeper()
   expect says(program, 12s, "issued 1: METAR EGXX 010900Z AUTO 27012KT 0400 BKN025=")
@@ -642,7 +594,7 @@ fn start_with_good_news() -> HostProcess {
 }
 
 test "good news is withdrawn if the fog comes back while it waits" {
-  with_office(() => {
+  with_office(patient_office, () => {
     program = start_with_good_news()
     Peers.withdrawn = 2
     wait(5s)
@@ -663,7 +615,7 @@ test "good news is withdrawn if the fog comes back while it waits" {
 }
 
 test "good news that the observer has amended goes out, and then the fog that came back" {
-  with_office(() => {
+  with_office(patient_office, () => {
     program = start_with_good_news()
     expect answers(program, "amend 2 8000", "draft 2")
     wait(5s)
@@ -678,7 +630,7 @@ test "good news that the observer has amended goes out, and then the fog that ca
 }
 
 test "good news that's kept over a restart is withdrawn, even if its time is up" {
-  with_office(() => {
+  with_office(patient_office, () => {
     start_with_good_news().signal(:kill)
     Peers.withdrawn = 2
     Peers.metres = 400
@@ -695,8 +647,7 @@ test "good news that's kept over a restart is withdrawn, even if its time is up"
 }
 
 test "good news that was saved without its limits goes out, and then the fog that came back" {
-  with_office(() => {
-    write_file("office.json", quick_config())
+  with_office(Office { limits: gust_and_fog_limits }, () => {
     write_file(
       "data/ledger.json",
       `{"last_number": 2, "last_routine": "2027-03-01T09:00:00Z", "drafts": [`
@@ -714,7 +665,7 @@ test "good news that was saved without its limits goes out, and then the fog tha
 }
 
 test "an amendment that races the fog either keeps the good news or is refused" {
-  with_office(() => {
+  with_office(patient_office, () => {
     program = start_with_good_news()
     simulate(only: [], () => {
       Peers.metres = 400
@@ -735,8 +686,7 @@ test "an amendment that races the fog either keeps the good news or is refused" 
 }
 
 test "a bulletin that's too large for the receiver doesn't hold up a fog's special" {
-  with_office(() => {
-    write_file("office.json", quick_config())
+  with_office(Office { limits: gust_and_fog_limits }, () => {
     Peers.first_status = 413
     since = scenarios.checkpoint()
     program = start_keeper()
@@ -750,8 +700,7 @@ test "a bulletin that's too large for the receiver doesn't hold up a fog's speci
 
 test "a bulletin is tried again unless the answer accepts it or blames the bulletin itself" {
   status = each(200..600)
-  with_office(() => {
-    write_file("office.json", quick_config())
+  with_office(Office { limits: gust_and_fog_limits }, () => {
     Peers.first_status = u16(status)
     since = scenarios.checkpoint()
     program = start_keeper()
@@ -763,13 +712,8 @@ test "a bulletin is tried again unless the answer accepts it or blames the bulle
   })
 }
 
-// Sets up a quick office with limits of 800 m and 1500 m, where both sensors read `metres`.
-fn set_up_office(metres: Int, visibility_window: Duration = 1s, amend_time: Duration = 1s) {
-  config = quick_config(1s, visibility_window, amend_time)
-  write_file(
-    "office.json",
-    config.replace(`"gust_knots": [35], `, "").replace("[800]", "[800, 1500]"),
-  )
+// The sensors show 27008KT and SCT025, and both of those for visibility read `metres`.
+fn set_quiet_day(metres: Int) {
   Peers.knots = [8]
   Peers.skies = [[(4, 2500)]]
   set_visibility(metres)
@@ -780,18 +724,6 @@ fn set_visibility(metres: Int) {
   Peers.backup_metres = metres
 }
 
-fn change_config(from: Str, to: Str) {
-  config = read_file("office.json") else panic("the office is set up")
-  expect config.contains(from)
-  write_file("office.json", config.replace(from, to))
-}
-
-fn list_visibility_sensors(sites: [Str]) {
-  quoted = sites.map(site => "\"{peer_address(site)}/visibility\"")
-  listed = ["main", "backup"].map(site => "\"{peer_address(site)}/visibility\"")
-  change_config(listed.join(", "), quoted.join(", "))
-}
-
 // Returns once the first routine bulletin has been delivered.
 fn start_and_settle() -> HostProcess {
   program = start_keeper()
@@ -800,8 +732,8 @@ fn start_and_settle() -> HostProcess {
 }
 
 test "a dirty sensor that's taken out gives way to its backup, even after the list is reordered" {
-  with_office(() => {
-    set_up_office(20_000, amend_time: 10s)
+  with_office(Office { amend_time: 10s }, () => {
+    set_quiet_day(20_000)
     first = start_and_settle()
     Peers.metres = 400
     expect says(first, 3s, "SPECI EGXX 010900Z AUTO 27008KT 0400 SCT025=")
@@ -810,7 +742,7 @@ test "a dirty sensor that's taken out gives way to its backup, even after the li
     expect Peers.received.get((2, 0)) == "SPECI EGXX 010900Z 27008KT 9999 SCT025="
     first.signal(:kill)
 
-    list_visibility_sensors(["backup", "main"])
+    write_config(Office { visibility_sites: ["backup", "main"], amend_time: 10s })
     second = start_keeper()
     expect says(second, 1s, "visibility sensor 2 is out of service")
     Peers.backup_metres = -1
@@ -820,8 +752,8 @@ test "a dirty sensor that's taken out gives way to its backup, even after the li
 }
 
 test "what a sensor reads while it's cleaned isn't reported once it's back" {
-  with_office(() => {
-    set_up_office(20_000, visibility_window: 30s)
+  with_office(Office { visibility_window: 30s }, () => {
+    set_quiet_day(20_000)
     program = start_and_settle()
     expect answers(program, "out visibility 1", "visibility comes from sensor 2")
     Peers.metres = 50
@@ -837,8 +769,7 @@ test "what a sensor reads while it's cleaned isn't reported once it's back" {
 
 // Returns just after `in`. The main sensor still repeats the 50 m that it read while it was out.
 fn start_with_a_repeat(ahead: Duration) -> HostProcess {
-  set_up_office(20_000)
-  change_config(`"2s"`, `"1m"`)
+  set_quiet_day(20_000)
   program = start_and_settle()
   expect answers(program, "out visibility 1", "out of service")
   Peers.metres = 50
@@ -850,7 +781,7 @@ fn start_with_a_repeat(ahead: Duration) -> HostProcess {
 
 test "a sensor that's back doesn't count while it repeats a reading, even after a restart" {
   (ahead, is_restarted) = (each(0s, 4s), each(false, true))
-  with_office(() => {
+  with_office(Office { stale_after: 1m }, () => {
     first = start_with_a_repeat(ahead)
     if is_restarted { first.signal(:kill) }
     program = if is_restarted { start_keeper() } else { first }
@@ -865,7 +796,7 @@ test "a sensor that's back doesn't count while it repeats a reading, even after 
 test "a repeat from out of service doesn't count once the clock reaches its date" {
   (ahead, set_back) = each((20s, 0s), (0s, 20s), (20s, 20s), (-90s, 1m))
   is_restarted = each(false, true)
-  with_office(() => {
+  with_office(Office { stale_after: 1m }, () => {
     first = start_with_a_repeat(ahead)
     wait(2s)
     if is_restarted { first.signal(:kill) }
@@ -876,7 +807,7 @@ test "a repeat from out of service doesn't count once the clock reaches its date
 }
 
 test "a wild date from out of service doesn't keep out the sensor's next reading" {
-  with_office(() => {
+  with_office(Office { stale_after: 1m }, () => {
     program = start_with_a_repeat(24h * 365)
     wait(2s)
     Peers.frozen_at = none
@@ -903,8 +834,8 @@ test "whatever happens, nothing that a sensor answered while it was out is draft
   incidents: Incidents,
 ) {
   set_time_limit(120s)
-  with_office(() => {
-    set_up_office(20_000)
+  with_office(Office {}, () => {
+    set_quiet_day(20_000)
     var program = start_and_settle(), is_out = true, dirty = List<Moment>()
     expect answers(program, "out visibility 1", "out of service")
     for incident in incidents {
@@ -953,9 +884,8 @@ test "whatever happens, nothing that a sensor answered while it was out is draft
 
 test "an answer that's on its way as its sensor comes back doesn't count, if the clock then jumps" {
   jump = each(-20s, 20s)
-  with_office(() => {
-    set_up_office(20_000)
-    change_config(`"2s"`, `"1m"`)
+  with_office(Office { stale_after: 1m }, () => {
+    set_quiet_day(20_000)
     program = start_and_settle()
     expect answers(program, "out visibility 1", "out of service")
     set_peer("main", :slow(3s))
@@ -970,9 +900,8 @@ test "an answer that's on its way as its sensor comes back doesn't count, if the
 
 test "each element's answers are kept over a power cut, if the sensor is silent until it's back" {
   element = each("wind", "visibility", "cloud")
-  with_office(() => {
-    set_up_office(20_000)
-    list_visibility_sensors(["main", "main"])
+  with_office(Office { visibility_sites: ["main", "main"] }, () => {
+    set_quiet_day(20_000)
     first = start_and_settle()
     expect answers(first, "out {element} 1", "out of service")
     Peers.frozen_at = clock_time() + 20s
@@ -992,8 +921,8 @@ test "each element's answers are kept over a power cut, if the sensor is silent 
 
 test "a sensor that's out and has a new answer during each save doesn't hold up the console" {
   delay = each(300ms, 450ms, 500ms, 700ms)
-  with_office(() => {
-    set_up_office(20_000)
+  with_office(Office {}, () => {
+    set_quiet_day(20_000)
     program = start_and_settle()
     expect answers(program, "out visibility 1\nout visibility 2", "out of service")
     set_disk_fault(:slow(delay))
@@ -1005,8 +934,8 @@ test "a sensor that's out and has a new answer during each save doesn't hold up 
 }
 
 test "sensors that an earlier version saved as out, or as back, still are" {
-  with_office(() => {
-    set_up_office(20_000)
+  with_office(Office {}, () => {
+    set_quiet_day(20_000)
     absences = [("main", `"2027-03-01T09:00:03Z"`), ("backup", "null")].map(((site, until)) => {
       address = "{peer_address(site)}/visibility"
       "\{\"sensor\": \{\"element\": \"visibility\", \"address\": \"{address}\"\}, \"until\": {until}\}"
@@ -1021,17 +950,15 @@ test "sensors that an earlier version saved as out, or as back, still are" {
 }
 
 test "being out is forgotten once the URL is gone, and covers a URL that's listed twice" {
-  with_office(() => {
-    set_up_office(20_000)
-    list_visibility_sensors(["main", "main", "backup"])
+  with_office(Office { visibility_sites: ["main", "main", "backup"] }, () => {
+    set_quiet_day(20_000)
     first = start_and_settle()
     expect answers(first, "out visibility 2", "visibility comes from sensor 3")
     expect answers(first, "out visibility 1", "refused")
     first.signal(:kill)
 
-    for sites in [["backup", "backup"], ["main", "backup"]] {
-      set_up_office(20_000)
-      list_visibility_sensors(sites)
+    for first_site in ["backup", "main"] {
+      write_config(Office { visibility_sites: [first_site, "backup"] })
       program = start_keeper()
       expect says(program, 1s, "visibility comes from sensor 1")
       program.signal(:kill)
@@ -1041,8 +968,8 @@ test "being out is forgotten once the URL is gone, and covers a URL that's liste
 
 test "each element's sensors go out and come back by themselves" {
   (element, groups) = each(("wind", "/////KT 0400 SCT025"), ("cloud", "27008KT 0400 //////"))
-  with_office(() => {
-    set_up_office(20_000)
+  with_office(Office {}, () => {
+    set_quiet_day(20_000)
     program = start_and_settle()
     expect answers(program, "out {element} 1", "{element} is missing")
     expect answers(program, "out {element} 1", "refused")
@@ -1070,8 +997,8 @@ test "the sensors that are out are named at each start, with each routine draft 
     "wind sensor 1 is out of service",
     "visibility sensor 2 is out of service",
   ]
-  with_office(() => {
-    set_up_office(20_000)
+  with_office(Office {}, () => {
+    set_quiet_day(20_000)
     first = start_and_settle()
     for command in ["out visibility 2", "out cloud 1", "out wind 1", "in cloud 1"] {
       expect answers(first, command, "service")
@@ -1099,8 +1026,8 @@ test "longest_hold is from 1s to 24h" {
     ("24h", 1, "ledger"),
   )
 
-  with_office(() => {
-    change_config(`"EGXX"`, "\"EGXX\", \"longest_hold\": \"{longest}\"")
+  with_office(slow_office, () => {
+    write_config(slow_office, [("longest_hold", "\"{longest}\"")])
     write_file("data/ledger.json", `{`)
     outcome = run_command("office.json data")
     expect Int(outcome.exit_code) == exit_code and outcome.stdout.is_empty()
@@ -1110,8 +1037,8 @@ test "longest_hold is from 1s to 24h" {
 
 test "held fog goes out at once, and lifts on time, even across a kill or a power cut" {
   mishap = each("none", "kill", "power cut")
-  with_office(() => {
-    set_up_office(20_000)
+  with_office(Office {}, () => {
+    set_quiet_day(20_000)
     first = start_and_settle()
     expect answers(first, "hold 10s 0300", "visibility is held at 0300 until 09:00:11\n")
     expect first.stdout().contains("09:00:01Z draft 2")
@@ -1130,8 +1057,8 @@ test "held fog goes out at once, and lifts on time, even across a kill or a powe
 }
 
 test "a hold whose time ran out while the keeper was stopped isn't drafted or repeated" {
-  with_office(() => {
-    set_up_office(20_000)
+  with_office(Office {}, () => {
+    set_quiet_day(20_000)
     first = start_and_settle()
     expect answers(first, "hold 20m 5000", "is held at")
     first.signal(:kill)
@@ -1144,8 +1071,8 @@ test "a hold whose time ran out while the keeper was stopped isn't drafted or re
 
 test "a hold overrules what the sensors were crossing, and ends when they show worse" {
   has_cleared = each(false, true)
-  with_office(() => {
-    set_up_office(1200)
+  with_office(Office {}, () => {
+    set_quiet_day(1200)
     first = start_and_settle()
     expect answers(first, "hold 5m 9999", "09:00:01Z visibility is held at 9999")
     expect says(first, 3s, "09:00:04Z draft 2")
@@ -1173,9 +1100,8 @@ test "a hold overrules what the sensors were crossing, and ends when they show w
 
 // Returns once a hold has put 9999 in place of the dirty main sensor's 50 m, and that sensor is
 // out.
-fn hold_and_take_out(has_backup: Bool = false) -> HostProcess {
-  set_up_office(50)
-  if not has_backup { list_visibility_sensors(["main"]) }
+fn hold_and_take_out() -> HostProcess {
+  set_quiet_day(50)
   program = start_and_settle()
   expect answers(program, "hold 2h 9999\nout visibility 1", "out of service")
   expect says(program, 6s, "delivered bulletin 2")
@@ -1186,7 +1112,7 @@ fn hold_and_take_out(has_backup: Bool = false) -> HostProcess {
 test "a hold for the only sensor ends if that comes back in fog or still dirty, even after a restart" {
   (metres, reported): (Int, Str?) = each((100, "0100"), (50, "0050"), (20_000, none))
   is_restarted = each(false, true)
-  with_office(() => {
+  with_office(Office { visibility_sites: ["main"] }, () => {
     first = hold_and_take_out()
     if metres != 50 { Peers.metres = 20_000 }
     wait(3s)
@@ -1203,16 +1129,16 @@ test "a hold for the only sensor ends if that comes back in fog or still dirty, 
 }
 
 test "a hold goes on overruling a backup that takes over" {
-  with_office(() => {
-    program = hold_and_take_out(has_backup: true)
+  with_office(Office {}, () => {
+    program = hold_and_take_out()
     expect program.stdout().contains("visibility comes from sensor 2")
     expect not says(program, 10s, "no longer held") and Peers.received.size == 2
   })
 }
 
 test "good news that was held is withdrawn when the hold is released" {
-  with_office(() => {
-    set_up_office(400, amend_time: 10s)
+  with_office(Office { amend_time: 10s }, () => {
+    set_quiet_day(400)
     program = start_and_settle()
     expect answers(program, "hold 5m 9999", "is held at 9999")
     expect says(program, 4s, "SPECI EGXX 010900Z 27008KT 9999 SCT025=")
@@ -1234,9 +1160,8 @@ test "routine drafts have what's held, even with no sensor in service, and come 
     ("release visibility", "AUTO 27008KT //// SCT025", out),
   ]
 
-  with_office(() => {
-    set_up_office(20_000)
-    change_config(`"EGXX"`, `"EGXX", "routine_every": "10s"`)
+  with_office(Office { routine_every: 10s }, () => {
+    set_quiet_day(20_000)
     program = start_and_settle()
     for index, (commands, groups, reminders) in turns {
       program.type_text("{commands}\n")
@@ -1251,8 +1176,8 @@ test "routine drafts have what's held, even with no sensor in service, and come 
 }
 
 test "a command about a sensor or a hold that's refused changes nothing" {
-  with_office(() => {
-    set_up_office(20_000)
+  with_office(Office {}, () => {
+    set_quiet_day(20_000)
     program = start_and_settle()
     saved = read_file("data/ledger.json")
     for command in [
@@ -1283,9 +1208,8 @@ test "a command about a sensor or a hold that's refused changes nothing" {
 }
 
 test "an answer that's on its way as its sensor comes back doesn't count, whatever its date" {
-  with_office(() => {
-    set_up_office(20_000)
-    change_config(`"2s"`, `"1m"`)
+  with_office(Office { stale_after: 1m }, () => {
+    set_quiet_day(20_000)
     program = start_and_settle()
     expect answers(program, "out visibility 1", "out of service")
     simulate(only: [], () => {
@@ -1304,8 +1228,8 @@ test "an answer that's on its way as its sensor comes back doesn't count, whatev
 }
 
 test "a clock that's set back ends a hold, and doesn't silence a sensor that came back" {
-  with_office(() => {
-    set_up_office(20_000)
+  with_office(Office {}, () => {
+    set_quiet_day(20_000)
     program = start_and_settle()
     expect answers(program, "out visibility 1\nin visibility 1\nhold 1h 5000", "is held at")
     scenarios.move_clock(-3s)
@@ -1317,7 +1241,7 @@ test "a clock that's set back ends a hold, and doesn't silence a sensor that cam
 }
 
 test "whatever fails, a hold and a sensor out of service that the observer was shown are kept" {
-  with_office(() => {
+  with_office(slow_office, () => {
     first = simulate(() => {
       program = start_command("office.json data", piped_input: "out cloud 1\nhold 1h 0300\n")
       wait(2s)
@@ -1420,21 +1344,15 @@ fn Model.groups(self) -> Text {
   "AUTO 27008KT {@measured().map(air => air.metres.zero_pad(4)) else "////"} SCT025"
 }
 
-fn Model.start(self) -> HostProcess {
-  (main_metres, backup_metres) = (Peers.metres, Peers.backup_metres)
-  set_up_office(main_metres)
-  Peers.backup_metres = backup_metres
-  change_config(`"EGXX"`, `"EGXX", "routine_every": "2s"`)
-  list_visibility_sensors(@order.map(site => site.name))
-  start_keeper()
+fn Model.office(self) -> Office {
+  Office { visibility_sites: @order.map(site => "{site.name}"), routine_every: 2s }
 }
 
 fn check_against_model(actions: [Action]) {
-  with_office(() => {
-    var model = Model {}
-    Peers.metres = 1200
+  with_office(Model {}.office(), () => {
+    set_quiet_day(1200)
     Peers.backup_metres = 9999
-    var program = model.start()
+    var model = Model {}, program = start_keeper()
     wait(1s)
     for action in actions {
       model.act(action)
@@ -1449,7 +1367,8 @@ fn check_against_model(actions: [Action]) {
         :release => program.type_text("release visibility\n")
         :restart_with_first(_) => {
           program.signal(:kill)
-          program = model.start()
+          write_config(model.office())
+          program = start_keeper()
         }
       }
 
@@ -1481,8 +1400,8 @@ test "however the sensors go and come back under a hold, the drafts agree with a
 
 test "most_cloud_layers is a whole number from 1 to 6" {
   most = each("1", "6", "0", "7", `"three"`, "-1", "2.5", `"3"`, "null", "true", "1e99")
-  with_office(() => {
-    change_config(`"EGXX"`, "\"EGXX\", \"most_cloud_layers\": {most}")
+  with_office(slow_office, () => {
+    write_config(slow_office, [("most_cloud_layers", most)])
     write_file("data/ledger.json", `{`)
     outcome = run_command("office.json data")
 
@@ -1495,15 +1414,14 @@ test "most_cloud_layers is a whole number from 1 to 6" {
 
 const five_layers: Layers = [(8, 8000), (1, 300), (6, 1200), (3, 700), (7, 2500)]
 
-// Sets up a quick office under this sky, with a routine bulletin each minute.
-fn set_up_cloud(layers: [(Int, Int)], most: Int? = none, ceiling_feet: [Int] = []) {
-  set_up_office(20_000, amend_time: 10s)
-  Peers.skies = [layers.list()]
-  change_config(`"EGXX"`, `"EGXX", "routine_every": "1m"`)
-  change_config("[800, 1500]", "[800, 1500], \"ceiling_feet\": {ceiling_feet}")
-  if most is some(count) {
-    change_config(`"EGXX"`, "\"EGXX\", \"most_cloud_layers\": {count}")
-  }
+fn cloud_office(most_cloud_layers: Int? = none, take ceiling_feet: List<Int> = []) -> Office {
+  Office { limits: Limits { ceiling_feet }, most_cloud_layers, routine_every: 1m, amend_time: 10s }
+}
+
+// The sensors show 27008KT and 9999 under this sky.
+fn set_sky(layers: Layers) {
+  set_quiet_day(20_000)
+  Peers.skies = [layers]
 }
 
 test "a bulletin has the sensor's lowest layers" {
@@ -1519,8 +1437,8 @@ test "a bulletin has the sensor's lowest layers" {
     ([], 1, "NCD"),
   )
 
-  with_office(() => {
-    set_up_cloud(layers, most)
+  with_office(cloud_office(most), () => {
+    set_sky(layers)
     _program = start_and_settle()
     expect Peers.received.values() == ["METAR EGXX 010900Z AUTO 27008KT 9999 {cloud}="]
   })
@@ -1540,18 +1458,18 @@ test "a bulletin keeps its ceiling, whatever the limits" {
   )
 
   ceiling_feet: List<Int> = each([], [500])
-  with_office(() => {
-    set_up_cloud(layers, most, ceiling_feet)
+  with_office(cloud_office(most, ceiling_feet), () => {
+    set_sky(layers)
     _program = start_and_settle()
     expect Peers.received.values() == ["METAR EGXX 010900Z AUTO 27008KT 9999 {cloud}="]
   })
 }
 
 test "a bulletin and its correction keep their layers after a restart with a lower number" {
-  with_office(() => {
-    set_up_cloud(five_layers, 5)
+  with_office(cloud_office(most_cloud_layers: 5), () => {
+    set_sky(five_layers)
     start_and_settle().signal(:kill)
-    set_up_cloud(five_layers, 3)
+    write_config(cloud_office(most_cloud_layers: 3))
     program = start_keeper()
     expect not says(program, 5s, "draft")
     expect answers(program, "correct 1 8000", "delivered correction 1")
@@ -1567,12 +1485,12 @@ test "a bulletin and its correction keep their layers after a restart with a low
 }
 
 test "a waiting draft keeps its layers after a restart with a lower number, and an amendment" {
-  with_office(() => {
-    set_up_cloud(five_layers, 4)
+  with_office(cloud_office(most_cloud_layers: 4), () => {
+    set_sky(five_layers)
     first = start_keeper()
     expect says(first, 2s, "draft 1")
     first.signal(:kill)
-    set_up_cloud(five_layers, 1)
+    write_config(cloud_office(most_cloud_layers: 1))
     second = start_keeper()
     expect answers(second, "amend 1 28010KT", "draft 1")
     expect not says(second, 15s, "draft 2")
@@ -1584,8 +1502,8 @@ test "a waiting draft keeps its layers after a restart with a lower number, and 
 test "cloud that the observer types goes out whole" {
   command = each("amend 1", "send 1\ncorrect 1", "hold 1h")
   typed = "FEW001 FEW002 SCT003 SCT004 BKN005 BKN006 OVC007"
-  with_office(() => {
-    set_up_cloud(five_layers, 1)
+  with_office(cloud_office(most_cloud_layers: 1), () => {
+    set_sky(five_layers)
     program = start_keeper()
     expect says(program, 2s, "draft 1") and answers(program, "{command} {typed}", typed)
     expect becomes_true(75s, () => Peers.received.values().any(text => text.contains(typed)))
@@ -1593,8 +1511,8 @@ test "cloud that the observer types goes out whole" {
 }
 
 test "the sensor's cloud is shortened while something else is held" {
-  with_office(() => {
-    set_up_cloud(five_layers)
+  with_office(cloud_office(), () => {
+    set_sky(five_layers)
     expect answers(start_and_settle(), "hold 1h 0300", "Z 27008KT 0300 FEW003 SCT007 BKN012=")
   })
 }
@@ -1604,8 +1522,8 @@ fn thin_layers_under(ceiling_feet: Int) -> Layers {
 }
 
 test "a ceiling above the lowest layers gets one special as it crosses a limit, and one as it clears" {
-  with_office(() => {
-    set_up_cloud(thin_layers_under(2500), ceiling_feet: [500, 1000])
+  with_office(cloud_office(ceiling_feet: [500, 1000]), () => {
+    set_sky(thin_layers_under(2500))
     _program = start_and_settle()
     for feet in [900, 400, 2500] {
       Peers.skies = [thin_layers_under(feet)]
@@ -1622,8 +1540,8 @@ test "a ceiling above the lowest layers gets one special as it crosses a limit, 
 }
 
 test "a ceiling above the lowest layers ends a hold as it crosses a limit" {
-  with_office(() => {
-    set_up_cloud(thin_layers_under(2500), ceiling_feet: [500])
+  with_office(cloud_office(ceiling_feet: [500]), () => {
+    set_sky(thin_layers_under(2500))
     program = start_and_settle()
     expect answers(program, "hold 1h NCD", "is held at")
     Peers.skies = [thin_layers_under(400)]
@@ -1636,8 +1554,8 @@ test "a ceiling that an earlier version left out of a waiting draft is drafted a
   layers =
     `{"cover": "few", "base": 1}, {"cover": "few", "base": 2}, {"cover": "scattered", "base": 3}`
   shown = "\{\"sky\": \{\"layers\": [{layers}]\}\}"
-  with_office(() => {
-    set_up_cloud(thin_layers_under(400), ceiling_feet: [500])
+  with_office(cloud_office(ceiling_feet: [500]), () => {
+    set_sky(thin_layers_under(400))
     write_file(
       "data/ledger.json",
       `{"last_number": 1, "last_routine": "2027-03-01T09:00:00Z", "drafts": [`
@@ -1653,13 +1571,14 @@ test "a ceiling that an earlier version left out of a waiting draft is drafted a
 }
 
 test "a ceiling above the lowest layers withdraws good news, even once its limit is gone" {
-  with_office(() => {
-    set_up_cloud(thin_layers_under(400), ceiling_feet: [500])
+  with_office(cloud_office(ceiling_feet: [500]), () => {
+    set_sky(thin_layers_under(400))
     first = start_and_settle()
     Peers.skies = [thin_layers_under(2500)]
     expect says(first, 6s, "draft 2")
     first.signal(:kill)
-    set_up_cloud(thin_layers_under(400))
+    write_config(cloud_office(ceiling_feet: []))
+    Peers.skies = [thin_layers_under(400)]
     expect says(start_keeper(), 1s, "withdrawn 2")
   })
 }
@@ -1677,10 +1596,8 @@ test "a bulletin has the middle one of the window's skies, wherever the window s
   )
 
   skies = runs.flat_map(((count, layers)) => List.filled(count, layers))
-  with_office(() => {
-    set_up_office(20_000)
-    change_config(`"EGXX"`, `"EGXX", "routine_every": "15s"`)
-    change_config(`/cloud"], "window": "1s"`, "/cloud\"], \"window\": \"{skies.size}s\"")
+  with_office(Office { routine_every: 15s, cloud_window: 1s * skies.size }, () => {
+    set_quiet_day(20_000)
     Peers.skies = skies
     Peers.cloud_readings = each(0..skies.size)
     expect says(start_keeper(), 17s, "issued 2: METAR EGXX 010900Z AUTO 27008KT 9999 {cloud}=")
@@ -1688,8 +1605,8 @@ test "a bulletin has the middle one of the window's skies, wherever the window s
 }
 
 test "sending a held special takes the waiting routine with it, and a hold is released only once" {
-  with_office(() => {
-    set_up_office(20_000, amend_time: 10s)
+  with_office(Office { amend_time: 10s }, () => {
+    set_quiet_day(20_000)
     program = start_keeper()
     expect says(program, 2s, "draft 1")
     expect answers(program, "hold 10m 0300 BKN002", "draft 2")
@@ -1704,9 +1621,8 @@ test "sending a held special takes the waiting routine with it, and a hold is re
 }
 
 test "a URL that's listed twice is named under both of its numbers, in order and once each" {
-  with_office(() => {
-    set_up_office(20_000)
-    list_visibility_sensors(["main", "backup", "main"])
+  with_office(Office { visibility_sites: ["main", "backup", "main"] }, () => {
+    set_quiet_day(20_000)
     program = start_and_settle()
     seen = program.stdout().size
     expect answers(program, "out visibility 3", "visibility comes from sensor 2")
