@@ -19,7 +19,7 @@ fn load_config() -> Config {
   settings.load(() => settings.read_json<Config>(cli.given<Options>().config.path()))
 }
 
-fn main() -> u8 {
+pub fn main() -> u8 {
   options = cli.read<Options>("bulletins") catch e { return cli.report(e) }
   office = load_config()
   disk = storage.open(options.folder.path()) catch io.Error { reason: :busy, .. } {

@@ -1,93 +1,18 @@
 // These tests run the real main on a simulated machine, from 2027-03-01 at 09:00 UTC.
-import server/scenarios {
-  FakeResponse, HostProcess, PeerRequest, Peers, becomes_true, consistently, peer_address,
-  read_file, run_command, set_disk_fault, set_peer, start_command, wait, write_file,
-}
 import sim
+import server/scenarios {
+  HostProcess, Peers, becomes_true, consistently, peer_address, read_file, run_command,
+  set_disk_fault, set_peer, start_command, wait, write_file,
+}
 import ./limits { Measure }
 import ./scenes/office { Limits, Office, gust_and_fog_limits, slow_office, write_config }
+import ./scenes/running {
+  answers, clock_time, lines_since, reminders_since, says, start_and_settle, start_keeper,
+  with_office,
+}
+import ./scenes/world { Layers, World, set_quiet_day, set_visibility }
 
 with scenarios, Peers = World {}
-
-type Layers = List<(Int, Int)>  // oktas and feet
-
-// The receiver, and the sensors at two sites.
-shared type World {
-  knots: List<Int> = [12],  // The sensor reads each in turn, over and over.
-  wind_readings: Size = 0,
-  gust: Int? = none,  // It lasts for one reading.
-  metres: Int = 20_000,
-  backup_metres: Int = 7000,
-  skies: List<Layers> = [[(6, 2500)]],  // These are read in turn too.
-  cloud_readings: Size = 0,
-  frozen_at: Moment? = none,
-  keys: Set<Text> = Set(),
-  received: Map<(Int, Int), Text> = Map(),
-  first_status: u16 = 201,  // the answer to bulletin 1
-  withdrawn: Int? = none,   // a number that must never arrive
-}
-
-fn World.receive(edit self, request: PeerRequest) -> FakeResponse {
-  number = request.int_at("number")
-  correction = request.int_at("correction")
-  text = request.text_at("text")
-  is_new = @keys.add(request.header("idempotency-key") else panic("each try has a key"))
-
-  // A repeat has the same key and the same text, and nothing arrives ahead of its turn.
-  expect @received.get((number, correction)) == if is_new { none } else { text }
-  expect number != @withdrawn
-  for earlier in 1..number { expect earlier == @withdrawn or @received.has((earlier, 0)) }
-  expect correction == 0 or @received.has((number, correction - 1))
-  @received[(number, correction)] = text
-  FakeResponse { status: if number == 1 { @first_status } else { 201 } }
-}
-
-fn World.set(edit self, measure: Measure, value: Int) {
-  match measure {
-    :wind_knots => @knots = [value]
-    :gust_knots => @gust = value
-    :visibility_metres => @metres = value
-    :ceiling_feet => @skies = [[(6, value)]]
-  }
-}
-
-fn World.read_knots(edit self) -> Int {
-  next = @knots[@wind_readings % @knots.size]
-  @wind_readings += 1
-  @gust.take() else next
-}
-
-fn World.read_layers(edit self) -> Text {
-  layers = @skies[@cloud_readings % @skies.size]
-  @cloud_readings += 1
-  layers.map(((oktas, feet)) => "\{\"oktas\": {oktas}, \"feet\": {feet}\}").join(", ")
-}
-
-World is Peers {
-  fn respond(edit self, request: PeerRequest) -> FakeResponse {
-    is_backup = request.peer == "backup"
-    fields: Text = match request.route {
-      ["GET", "wind"] => "\"degrees\": 268, \"knots\": {@read_knots()}"
-      ["GET", "visibility"] => "\"metres\": {if is_backup { @backup_metres } else { @metres }}"
-      ["GET", "cloud"] => "\"layers\": [{@read_layers()}]"
-      ["POST", "bulletins"] => return @receive(request)
-      else => return FakeResponse { status: 404 }
-    }
-
-    at = if is_backup { request.at } else { @frozen_at else request.at }
-    FakeResponse { body: "\{\"at\": \"{at}\", {fields}\}" }
-  }
-}
-
-fn with_office(office: Office, scene: fn()) {
-  scenarios.run(main, autostart: false, files: [("office.json", office.config())], scene)
-}
-
-fn start_keeper() -> HostProcess { start_command("office.json data") }
-
-fn says(program: HostProcess, within: Duration, text: Str) -> Bool {
-  becomes_true(within, () => program.stdout().contains(text))
-}
 
 test "a mistake in the config is named" {
   (field, value, message) = each(
@@ -435,12 +360,6 @@ test "bulletins go out with no console at all" {
   })
 }
 
-fn answers(program: HostProcess, command: Str, reply: Str) -> Bool {
-  seen = program.stdout().size
-  program.type_text("{command}\n")
-  becomes_true(1s, () => program.stdout()[seen..].contains(reply))
-}
-
 test "the observer amends, sends and corrects a bulletin" {
   with_office(slow_office, () => {
     program = start_keeper()
@@ -712,25 +631,6 @@ test "a bulletin is tried again unless the answer accepts it or blames the bulle
   })
 }
 
-// The sensors show 27008KT and SCT025, and both of those for visibility read `metres`.
-fn set_quiet_day(metres: Int) {
-  Peers.knots = [8]
-  Peers.skies = [[(4, 2500)]]
-  set_visibility(metres)
-}
-
-fn set_visibility(metres: Int) {
-  Peers.metres = metres
-  Peers.backup_metres = metres
-}
-
-// Returns once the first routine bulletin has been delivered.
-fn start_and_settle() -> HostProcess {
-  program = start_keeper()
-  expect says(program, 12s, "delivered bulletin 1")
-  program
-}
-
 test "a dirty sensor that's taken out gives way to its backup, even after the list is reordered" {
   with_office(Office { amend_time: 10s }, () => {
     set_quiet_day(20_000)
@@ -826,9 +726,8 @@ table Dating | ahead: Duration {
 
 // The main sensor reads 50 m while it's out, and 20000 m while it's in.
 type Incident = read(Dating) | break_down | out_or_in | restart | set_clock_back
-type Incidents = List<Incident> where it.size <= 10
 
-fn clock_time() -> Moment { Moment.from_ms(scenarios.checkpoint().at) }
+type Incidents = List<Incident> where it.size <= 10
 
 test "whatever happens, nothing that a sensor answered while it was out is drafted" (
   incidents: Incidents,
@@ -980,16 +879,6 @@ test "each element's sensors go out and come back by themselves" {
     set_visibility(20_000)
     expect says(program, 6s, "SPECI EGXX 010900Z AUTO 27008KT 9999 SCT025=")
   })
-}
-
-// What the program has said since it had printed `seen` bytes, without the times.
-fn lines_since(program: HostProcess, seen: Size) -> List<Text> {
-  program.stdout()[seen..].lines().map(line => "{line[21..]}")
-}
-
-fn reminders_since(program: HostProcess, seen: Size) -> List<Text> {
-  lines_since(program, seen)
-    .filter(line => line.contains("out of service") or line.contains("held at"))
 }
 
 test "the sensors that are out are named at each start, with each routine draft and by status" {
