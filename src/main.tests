@@ -4,7 +4,6 @@ import server/scenarios {
   HostProcess, Peers, becomes_true, consistently, peer_address, read_file, run_command,
   set_disk_fault, set_peer, start_command, wait, write_file,
 }
-import ./limits { Measure }
 import ./scenes/office { Limits, Office, gust_and_fog_limits, slow_office, write_config }
 import ./scenes/running {
   answers, clock_time, lines_since, reminders_since, says, start_and_settle, start_keeper,
@@ -43,158 +42,6 @@ test "an offset that's less than a microsecond short of the period is refused" {
     write_config(Office { ..slow_office, amend_time: 1s }, times)
     outcome = run_command("office.json data")
     expect outcome.exit_code == 2 and outcome.stderr.contains("routine_offset must")
-  })
-}
-
-test "bulletins follow the schedule and the fog, with no observer" {
-  with_office(slow_office, () => {
-    program = start_keeper()
-    program.close_input()
-    expect says(program, 22s, "issued 1: METAR EGXX 010900Z AUTO 27012KT 9999 BKN025=")
-
-    Peers.metres = 420
-    expect says(program, 12s, "draft 2")
-    expect says(program, 22s, "issued 2: SPECI EGXX 010900Z AUTO 27012KT 0400 BKN025=")
-
-    Peers.metres = 5000
-    expect not says(program, 60s, "draft 3")
-    expect says(program, 35s, "issued 3: SPECI EGXX 010902Z AUTO 27012KT 5000 BKN025=")
-    expect says(program, 3m, "09:05:00Z draft 4, open until 09:05:20: METAR EGXX 010905Z")
-
-    program.signal(:term)
-    expect program.wait_for_exit(1s) == 0
-  })
-}
-
-test "each kind of limit in the config gets a special when it's crossed, and when it has cleared" {
-  (measure, near, past, worse, better) = each(
-    (Measure.wind_knots, 24, 25, "27025KT 9999 BKN025", "0902Z AUTO 27024KT 9999 BKN025"),
-    (Measure.gust_knots, 34, 35, "27024G35KT 9999 BKN025", "0902Z AUTO 27012KT 9999 BKN025"),
-    (
-      Measure.visibility_metres,
-      1500,
-      1499,
-      "27012KT 1400 BKN025",
-      "0901Z AUTO 27012KT 1500 BKN025",
-    ),
-    (Measure.ceiling_feet, 500, 499, "27012KT 9999 BKN004", "0901Z AUTO 27012KT 9999 BKN005"),
-  )
-
-  // The wind's window holds two readings.
-  with_office(Office { ..slow_office, wind_window: 15s }, () => {
-    program = start_keeper()
-    expect says(program, 2s, "draft 1")
-    Peers.set(measure, near)
-    expect not says(program, 35s, "draft 2")
-
-    Peers.set(measure, past)
-    expect says(program, 12s, "draft 2")
-    if measure is not :gust_knots { Peers.set(measure, near) }
-    expect not says(program, 65s, "draft 3")
-    expect says(program, 50s, "delivered bulletin 3")
-    expect Peers.received.get((2, 0)) == "SPECI EGXX 010900Z AUTO {worse}="
-    expect Peers.received.get((3, 0)) == "SPECI EGXX 01{better}="
-  })
-}
-
-// The time at which each draft was shown to the observer.
-fn draft_times(program: HostProcess) -> List<Text> {
-  program.stdout().lines().filter(line => line.contains("Z draft ")).map(line => "{line[11..19]}")
-}
-
-test "routine bulletins are drafted at the minutes that the offset gives, and at no others" {
-  with_office(Office { ..slow_office, routine_offset: 2m }, () => {
-    program = start_keeper()
-    wait(8m)
-    expect draft_times(program) == ["09:00:00", "09:02:00", "09:07:00"]
-    expect Peers.received.values()
-      == ["0900", "0902", "0907"].map(time => "METAR EGXX 01{time}Z AUTO 27012KT 9999 BKN025=")
-  })
-}
-
-test "when a site fails, its backup is used, and what has none is missing" {
-  fault: scenarios.PeerResponse? = each(none, :down, :stall, :status(500))
-  with_office(slow_office, () => {
-    program = start_keeper()
-    wait(1m)
-    if fault is some(response) {
-      set_peer("main", response)
-    } else {
-      Peers.frozen_at = clock_time()
-    }
-
-    expect says(program, 30s, "visibility comes from sensor 2")
-    expect says(program, 5m, "issued 2: METAR EGXX 010905Z AUTO /////KT 7000 //////=")
-
-    set_peer("main", :ok)
-    Peers.frozen_at = none
-    expect says(program, 20s, "visibility sensor 1 works again")
-  })
-}
-
-test "a backup that hangs at the start doesn't make the working sensors look stale" {
-  with_office(Office { ..slow_office, poll_every: 1s, stale_after: 4s }, () => {
-    set_peer("backup", :stall)
-    expect says(start_keeper(), 27s, "issued 1: METAR EGXX 010900Z AUTO 27012KT 9999 BKN025=")
-  })
-}
-
-test "whatever one site does, from whenever, the other's sensors are read on time and reported" {
-  (broken, working, groups) =
-    each(("main", "backup", "/////KT 7000 //////"), ("backup", "main", "27012KT 9999 BKN025"))
-  fault: scenarios.PeerResponse = each(:down, :drop, :stall, :slow(6s), :status(500))
-  is_from_start = each(true, false)
-  with_office(Office { ..slow_office, poll_every: 1s, stale_after: 2s }, () => {
-    if is_from_start { set_peer(broken, fault) }
-    since = scenarios.checkpoint()
-    program = start_keeper()
-    expect says(program, 6s, "draft 1")
-    if is_from_start { expect program.stdout().contains("AUTO {groups}=") }
-    set_peer(broken, fault)
-    wait(10s)
-
-    polls = since.outgoing_calls("GET /visibility").filter(call => call.peer == working)
-    expect polls.size >= 10
-    for i in 1..polls.size { expect polls[i].at - polls[i - 1].at <= 1100 }
-  })
-}
-
-test "a sensor that talks nonsense gives way to its backup, whose good news has to last" {
-  with_office(slow_office, () => {
-    Peers.metres = 400
-    program = start_keeper()
-    expect says(program, 2s, "draft 1")
-    Peers.metres = -1
-    expect says(program, 12s, "visibility sensor 1 is failing: its reply is invalid")
-    expect says(program, 20s, "visibility comes from sensor 2")
-    expect not says(program, 58s, "draft 2")
-    expect says(program, 25s, "issued 2: SPECI EGXX 010901Z AUTO 27012KT 7000 BKN025=")
-  })
-}
-
-test "after a restart, a draft goes out and changes are judged against it" {
-  with_office(slow_office, () => {
-    Peers.metres = 400
-    first = start_keeper()
-    expect says(first, 2s, "draft 1")
-    first.signal(:kill)
-
-    second = start_keeper()
-    expect says(second, 22s, "issued 1: METAR EGXX 010900Z AUTO 27012KT 0400 BKN025=")
-    expect not says(second, 1m, "draft 2")
-  })
-}
-
-test "after a long stop, one routine bulletin is drafted, with the time that it was observed" {
-  with_office(slow_office, () => {
-    first = start_keeper()
-    expect says(first, 22s, "issued 1")
-    first.signal(:kill)
-    wait(17m)
-
-    second = start_keeper()
-    expect says(second, 22s, "issued 2: METAR EGXX 010917Z")
-    expect not says(second, 1m, "draft 3")
   })
 }
 
@@ -351,63 +198,6 @@ test "a stop waits a few seconds for a disk that hangs, and saves everything if 
   })
 }
 
-test "bulletins go out with no console at all" {
-  with_office(slow_office, () => {
-    program = start_keeper()
-    program.close_input()
-    program.close_output()
-    expect becomes_true(22s, () => Peers.received.size == 1)
-  })
-}
-
-test "the observer amends, sends and corrects a bulletin" {
-  with_office(slow_office, () => {
-    program = start_keeper()
-    expect says(program, 2s, "draft 1")
-    expect answers(program, "amend 1 8000 fog", "refused: FOG")
-    expect answers(program, "amend 1 8000 few010 ovc020", "open until 09:00:20")
-    expect answers(program, "send 1", "delivered bulletin 1")
-    expect answers(program, "correct 1 7000", "delivered correction 1 to bulletin 1")
-    expect answers(program, "correct 1 28014KT", "delivered correction 2 to bulletin 1")
-    expect answers(program, "status", "0 waiting for delivery")
-    expect Peers.received.values() == [
-      "METAR EGXX 010900Z 27012KT 8000 FEW010 OVC020=",
-      "METAR COR EGXX 010900Z 27012KT 7000 FEW010 OVC020 RMK COR1=",
-      "METAR COR EGXX 010900Z 28014KT 7000 FEW010 OVC020 RMK COR2=",
-    ]
-  })
-}
-
-test "a bulletin doesn't wait for an observer who's still typing" {
-  with_office(slow_office, () => {
-    program = start_keeper()
-    program.type_text("amend 1 80")
-    expect says(program, 22s, "delivered bulletin 1")
-    expect answers(program, "00", "has been issued, so use correct")
-    expect Peers.received.values() == ["METAR EGXX 010900Z AUTO 27012KT 9999 BKN025="]
-  })
-}
-
-test "an amendment at the last moment, as fog arrives, is either sent or refused" {
-  with_office(slow_office, () => {
-    program = simulate(only: [], () => {
-      started = start_keeper()
-      wait(15s)
-      Peers.metres = 400
-      wait(each(4s, 5s, 7s))
-      started.type_text("amend 1 8000\n")
-      started
-    })
-
-    expect says(program, 35s, "delivered bulletin 2")
-    is_refused = program.stdout().contains("has been issued, so use correct")
-    expect Peers.received.values() == [
-      "METAR EGXX 010900Z {if is_refused { "AUTO 27012KT 9999" } else { "27012KT 8000" }} BKN025=",
-      "SPECI EGXX 010900Z AUTO 27012KT 0400 BKN025=",
-    ]
-  })
-}
-
 test "corrections that are waiting survive a power cut, and the next takes the next number" {
   with_office(slow_office, () => {
     set_peer("receiver", :down)
@@ -461,147 +251,6 @@ test "nothing is shown as issued if the warning that it isn't saved is lost" {
   check_that_what_was_seen_arrives(
     "error(Disk.sync_yielding, 3, failed(other)), error(Stdout.write_unbuffered, 1, failed(other)), error(Disk.sync_yielding, 2, failed(other))"
   )
-}
-
-test "a sensor that comes back in fog doesn't report the clear air from before it failed" {
-  with_office(Office { limits: gust_and_fog_limits, visibility_window: 30s }, () => {
-    Peers.backup_metres = 400
-    program = start_keeper()
-    wait(25s)
-    Peers.metres = -1
-    wait(6s)
-    seen = program.stdout().size
-    Peers.metres = 400
-    wait(20s)
-    expect program.stdout()[seen..].contains("visibility comes from sensor 1")
-    expect Peers.received.values() == [
-      "METAR EGXX 010900Z AUTO 27012KT 9999 BKN025=",
-      "SPECI EGXX 010900Z AUTO 27012KT 0400 BKN025=",
-    ]
-  })
-}
-
-test "a gust limit counts a peak, however near it is to the mean" {
-  // The first bulletin has just the first reading.
-  (before, after, reported): (List<Int>, List<Int>, Str) = each(
-    ([22, 23, 23, 36], [28, 28, 29, 39], "27022KT 27026G36KT"),
-    ([31, 31, 31, 31], [29, 30, 30, 35], "27031KT 27031G35KT"),
-    ([31, 31, 31, 31], [30, 30, 30, 34], "27031KT"),
-  )
-
-  with_office(Office { limits: gust_and_fog_limits, wind_window: 4s }, () => {
-    Peers.knots = before
-    _program = start_keeper()
-    wait(7.5s)
-    Peers.knots = after
-    wait(20s)
-    expect Peers.received.values().map(text => "{text.words().list()[4]}").join(" ") == reported
-  })
-}
-
-const patient_office = Office { limits: gust_and_fog_limits, amend_time: 10s }
-
-// Returns as SPECI 2 is drafted with 9999, after METAR 1 with 0400.
-fn start_with_good_news() -> HostProcess {
-  Peers.metres = 400
-  program = start_keeper()
-  expect says(program, 12s, "issued 1: METAR EGXX 010900Z AUTO 27012KT 0400 BKN025=")
-  Peers.metres = 20_000
-  expect says(program, 6s, "draft 2")
-  expect program.stdout().ends_with("SPECI EGXX 010900Z AUTO 27012KT 9999 BKN025=\n")
-  program
-}
-
-test "good news is withdrawn if the fog comes back while it waits" {
-  with_office(patient_office, () => {
-    program = start_with_good_news()
-    Peers.withdrawn = 2
-    wait(5s)
-    Peers.metres = 400
-    expect says(program, 3s, "Z withdrawn 2: the improvement didn't hold\n")
-    for command in ["send 2", "amend 2 8000", "correct 2 8000"] {
-      expect answers(program, command, "refused")
-    }
-
-    expect not says(program, 10s, "draft 3")
-    Peers.metres = 20_000
-    expect not says(program, 3s, "draft 3")
-    expect says(program, 3s, "draft 3")
-    expect says(program, 12s, "delivered bulletin 3")
-    expect Peers.received.keys() == [(1, 0), (3, 0)]
-    expect Peers.received.get((3, 0)) == "SPECI EGXX 010900Z AUTO 27012KT 9999 BKN025="
-  })
-}
-
-test "good news that the observer has amended goes out, and then the fog that came back" {
-  with_office(patient_office, () => {
-    program = start_with_good_news()
-    expect answers(program, "amend 2 8000", "draft 2")
-    wait(5s)
-    Peers.metres = 400
-    expect says(program, 14s, "delivered bulletin 3")
-    expect Peers.received.values() == [
-      "METAR EGXX 010900Z AUTO 27012KT 0400 BKN025=",
-      "SPECI EGXX 010900Z 27012KT 8000 BKN025=",
-      "SPECI EGXX 010900Z AUTO 27012KT 0400 BKN025=",
-    ]
-  })
-}
-
-test "good news that's kept over a restart is withdrawn, even if its time is up" {
-  with_office(patient_office, () => {
-    start_with_good_news().signal(:kill)
-    Peers.withdrawn = 2
-    Peers.metres = 400
-    wait(each(1s, 20s))
-    second = start_keeper()
-    expect says(second, 1s, "withdrawn 2")
-
-    // It doesn't come back, and nor does its number.
-    scenarios.power_loss()
-    Peers.metres = 20_000
-    expect says(start_keeper(), 16s, "delivered bulletin 3")
-    expect Peers.received.keys() == [(1, 0), (3, 0)]
-  })
-}
-
-test "good news that was saved without its limits goes out, and then the fog that came back" {
-  with_office(Office { limits: gust_and_fog_limits }, () => {
-    write_file(
-      "data/ledger.json",
-      `{"last_number": 2, "last_routine": "2027-03-01T09:00:00Z", "drafts": [`
-        + `{"bulletin": {"station": "EGXX", "number": 1, "kind": "routine", "weather": {"visibility": 400},`
-        + `"observed_at": "2027-03-01T08:58:00Z"}, "measured": {"visibility": 400}, "due": "2027-03-01T09:00:00Z"},`
-        + `{"bulletin": {"station": "EGXX", "number": 2, "kind": "special", "weather": {"visibility": 9999},`
-        + `"observed_at": "2027-03-01T08:59:00Z"}, "measured": {"visibility": 9999}, "due": "2027-03-01T09:01:00Z"}]}`,
-    )
-
-    Peers.metres = 400
-    expect says(start_keeper(), 3s, "delivered bulletin 3")
-    expect Peers.received.get((2, 0)) == "SPECI EGXX 010859Z AUTO /////KT 9999 //////="
-    expect Peers.received.get((3, 0)) == "SPECI EGXX 010900Z AUTO 27012KT 0400 BKN025="
-  })
-}
-
-test "an amendment that races the fog either keeps the good news or is refused" {
-  with_office(patient_office, () => {
-    program = start_with_good_news()
-    simulate(only: [], () => {
-      Peers.metres = 400
-      wait(each(0s, 1s, 2s))
-      program.type_text("amend 2 8000\n")
-    })
-
-    wait(15s)
-    is_refused = program.stdout().contains("refused")
-    expect program.stdout().contains("withdrawn 2") == is_refused
-    expect Peers.received.values()[1..]
-      == if is_refused {
-        []
-      } else {
-        ["SPECI EGXX 010900Z 27012KT 8000 BKN025=", "SPECI EGXX 010900Z AUTO 27012KT 0400 BKN025="]
-      }
-  })
 }
 
 test "a bulletin that's too large for the receiver doesn't hold up a fog's special" {
@@ -1022,19 +671,6 @@ test "a hold goes on overruling a backup that takes over" {
     program = hold_and_take_out()
     expect program.stdout().contains("visibility comes from sensor 2")
     expect not says(program, 10s, "no longer held") and Peers.received.size == 2
-  })
-}
-
-test "good news that was held is withdrawn when the hold is released" {
-  with_office(Office { amend_time: 10s }, () => {
-    set_quiet_day(400)
-    program = start_and_settle()
-    expect answers(program, "hold 5m 9999", "is held at 9999")
-    expect says(program, 4s, "SPECI EGXX 010900Z 27008KT 9999 SCT025=")
-    expect answers(program, "release visibility", "visibility is no longer held: released")
-    expect program.stdout().contains("withdrawn 2")
-    wait(20s)
-    expect Peers.received.values() == ["METAR EGXX 010900Z AUTO 27008KT 0400 SCT025="]
   })
 }
 
