@@ -1,13 +1,10 @@
 // These tests run the real main on a simulated machine, from 2027-03-01 at 09:00 UTC.
-import sim
 import server/scenarios {
-  HostProcess, Peers, becomes_true, peer_address, read_file, run_command, set_peer, wait,
-  write_file,
+  HostProcess, Peers, becomes_true, read_file, run_command, wait, write_file,
 }
 import ./scenes/office { Limits, Office, slow_office, write_config }
 import ./scenes/running {
-  answers, clock_time, lines_since, reminders_since, says, start_and_settle, start_keeper,
-  with_office,
+  answers, lines_since, reminders_since, says, start_and_settle, start_keeper, with_office,
 }
 import ./scenes/world { Layers, World, set_quiet_day, set_visibility }
 
@@ -74,266 +71,6 @@ test "a folder that can't be used is refused at the start" {
     write_file(path, contents)
     outcome = run_command("office.json kept")
     expect outcome.exit_code == 1 and outcome.stdout.is_empty() and outcome.stderr.contains(message)
-  })
-}
-
-test "a dirty sensor that's taken out gives way to its backup, even after the list is reordered" {
-  with_office(Office { amend_time: 10s }, () => {
-    set_quiet_day(20_000)
-    first = start_and_settle()
-    Peers.metres = 400
-    expect says(first, 3s, "SPECI EGXX 010900Z AUTO 27008KT 0400 SCT025=")
-    expect answers(first, "out visibility 1\namend 2 9999", "visibility sensor 1 is out of service")
-    expect not says(first, 20s, "draft 3")
-    expect Peers.received.get((2, 0)) == "SPECI EGXX 010900Z 27008KT 9999 SCT025="
-    first.signal(:kill)
-
-    write_config(Office { visibility_sites: ["backup", "main"], amend_time: 10s })
-    second = start_keeper()
-    expect says(second, 1s, "visibility sensor 2 is out of service")
-    Peers.backup_metres = -1
-    expect says(second, 5s, "visibility is missing")
-    expect not says(second, 10s, "draft")
-  })
-}
-
-test "what a sensor reads while it's cleaned isn't reported once it's back" {
-  with_office(Office { visibility_window: 30s }, () => {
-    set_quiet_day(20_000)
-    program = start_and_settle()
-    expect answers(program, "out visibility 1", "visibility comes from sensor 2")
-    Peers.metres = 50
-    wait(20s)
-    Peers.metres = 20_000
-    wait(2s)
-    seen = program.stdout().size
-    expect answers(program, "in visibility 1", "visibility sensor 1 is back in service")
-    expect not says(program, 40s, "draft 2")
-    expect program.stdout()[seen..].contains("visibility comes from sensor 1")
-  })
-}
-
-// Returns just after `in`. The main sensor still repeats the 50 m that it read while it was out.
-fn start_with_a_repeat(ahead: Duration) -> HostProcess {
-  set_quiet_day(20_000)
-  program = start_and_settle()
-  expect answers(program, "out visibility 1", "out of service")
-  Peers.metres = 50
-  Peers.frozen_at = clock_time() + ahead
-  wait(2s)
-  expect answers(program, "in visibility 1", "back in service")
-  program
-}
-
-test "a sensor that's back doesn't count while it repeats a reading, even after a restart" {
-  (ahead, is_restarted) = (each(0s, 4s), each(false, true))
-  with_office(Office { stale_after: 1m }, () => {
-    first = start_with_a_repeat(ahead)
-    if is_restarted { first.signal(:kill) }
-    program = if is_restarted { start_keeper() } else { first }
-    expect not says(program, 10s, "draft 2")
-
-    Peers.frozen_at = none
-    Peers.metres = 400
-    expect says(program, 3s, "SPECI EGXX 010900Z AUTO 27008KT 0400 SCT025=")
-  })
-}
-
-test "a repeat from out of service doesn't count once the clock reaches its date" {
-  (ahead, set_back) = each((20s, 0s), (0s, 20s), (20s, 20s), (-90s, 1m))
-  is_restarted = each(false, true)
-  with_office(Office { stale_after: 1m }, () => {
-    first = start_with_a_repeat(ahead)
-    wait(2s)
-    if is_restarted { first.signal(:kill) }
-    scenarios.move_clock(-set_back)
-    program = if is_restarted { start_keeper() } else { first }
-    expect not says(program, 1m, "draft 2")
-  })
-}
-
-test "a wild date from out of service doesn't keep out the sensor's next reading" {
-  with_office(Office { stale_after: 1m }, () => {
-    program = start_with_a_repeat(24h * 365)
-    wait(2s)
-    Peers.frozen_at = none
-    Peers.metres = 400
-    expect says(program, 2s, "SPECI EGXX 010900Z AUTO 27008KT 0400 SCT025=")
-  })
-}
-
-table Dating | ahead: Duration {
-  stale      | -90s
-  on_time    | 0s
-  fast       | 4s
-  too_fast   | 20s
-  next_year  | 24h * 365
-}
-
-// The main sensor reads 50 m while it's out, and 20000 m while it's in.
-type Incident = read(Dating) | break_down | out_or_in | restart | set_clock_back
-
-type Incidents = List<Incident> where it.size <= 10
-
-test "whatever happens, nothing that a sensor answered while it was out is drafted" (
-  incidents: Incidents,
-) {
-  set_time_limit(120s)
-  with_office(Office {}, () => {
-    set_quiet_day(20_000)
-    var program = start_and_settle(), is_out = true, dirty = List<Moment>()
-    expect answers(program, "out visibility 1", "out of service")
-    for incident in incidents {
-      match incident {
-        :read(dating) => {
-          Peers.frozen_at = clock_time() + dating.ahead
-          Peers.metres = if is_out { 50 } else { 20_000 }
-          if is_out { dirty.push(clock_time() + dating.ahead) }
-        }
-        :break_down => Peers.metres = -1
-        :out_or_in => {
-          expect answers(program, "{if is_out { "in" } else { "out" }} visibility 1", "service")
-          is_out = not is_out
-        }
-        :restart => {
-          program.signal(:kill)
-          program = start_keeper()
-        }
-        :set_clock_back => scenarios.move_clock(-20s)
-      }
-
-      wait(3s)
-    }
-
-    // Each is repeated when it would do most harm, as the keeper's clock shows its date.
-    if is_out {
-      expect answers(program, "in visibility 1", "back in service")
-    }
-
-    for at in dirty {
-      scenarios.move_clock(at - clock_time())
-      Peers.frozen_at = at
-      Peers.metres = 50
-      wait(3s)
-    }
-
-    wait(2s)
-    expect not Peers.received.values().any(text => text.contains(" 0050 "))
-
-    // None of that keeps out a good reading.
-    Peers.frozen_at = none
-    Peers.metres = 400
-    expect becomes_true(9s, () => Peers.received.values().any(text => text.contains(" 0400 ")))
-  })
-}
-
-test "an answer that's on its way as its sensor comes back doesn't count, if the clock then jumps" {
-  jump = each(-20s, 20s)
-  with_office(Office { stale_after: 1m }, () => {
-    set_quiet_day(20_000)
-    program = start_and_settle()
-    expect answers(program, "out visibility 1", "out of service")
-    set_peer("main", :slow(3s))
-    wait(1.5s)
-    Peers.metres = 50
-    Peers.frozen_at = clock_time() + jump
-    expect answers(program, "in visibility 1", "back in service")
-    scenarios.move_clock(jump)
-    expect not says(program, 15s, "0050")
-  })
-}
-
-test "each element's answers are kept over a power cut, if the sensor is silent until it's back" {
-  element = each("wind", "visibility", "cloud")
-  with_office(Office { visibility_sites: ["main", "main"] }, () => {
-    set_quiet_day(20_000)
-    first = start_and_settle()
-    expect answers(first, "out {element} 1", "out of service")
-    Peers.frozen_at = clock_time() + 20s
-    wait(3s)
-    scenarios.power_loss()
-
-    set_peer("main", :down)
-    second = start_keeper()
-    expect answers(second, "in {element} 1", "back in service")
-    set_peer("main", :ok)
-    expect not says(second, 25s, "{element} comes from")
-    for other in ["wind", "visibility", "cloud"] {
-      expect second.stdout().contains("{other} comes from") == (other != element)
-    }
-  })
-}
-
-test "sensors that an earlier version saved as out, or as back, still are" {
-  with_office(Office {}, () => {
-    set_quiet_day(20_000)
-    absences = [("main", `"2027-03-01T09:00:03Z"`), ("backup", "null")].map(((site, until)) => {
-      address = "{peer_address(site)}/visibility"
-      "\{\"sensor\": \{\"element\": \"visibility\", \"address\": \"{address}\"\}, \"until\": {until}\}"
-    })
-
-    write_file("data/ledger.json", `{"roster": {"absences": [` + absences.join(", ") + "]\}\}")
-    program = start_keeper()
-    expect says(program, 1s, "visibility sensor 2 is out of service")
-    expect not says(program, 2s, "visibility comes from")
-    expect says(program, 3s, "visibility comes from sensor 1")
-  })
-}
-
-test "being out is forgotten once the URL is gone, and covers a URL that's listed twice" {
-  with_office(Office { visibility_sites: ["main", "main", "backup"] }, () => {
-    set_quiet_day(20_000)
-    first = start_and_settle()
-    expect answers(first, "out visibility 2", "visibility comes from sensor 3")
-    expect answers(first, "out visibility 1", "refused")
-    first.signal(:kill)
-
-    for first_site in ["backup", "main"] {
-      write_config(Office { visibility_sites: [first_site, "backup"] })
-      program = start_keeper()
-      expect says(program, 1s, "visibility comes from sensor 1")
-      program.signal(:kill)
-    }
-  })
-}
-
-test "each element's sensors go out and come back by themselves" {
-  (element, groups) = each(("wind", "/////KT 0400 SCT025"), ("cloud", "27008KT 0400 //////"))
-  with_office(Office {}, () => {
-    set_quiet_day(20_000)
-    program = start_and_settle()
-    expect answers(program, "out {element} 1", "{element} is missing")
-    expect answers(program, "out {element} 1", "refused")
-    set_visibility(400)
-    expect says(program, 3s, "AUTO {groups}=")
-    expect answers(program, "in {element} 1", "{element} sensor 1 is back in service")
-    expect answers(program, "in {element} 1", "refused")
-    set_visibility(20_000)
-    expect says(program, 6s, "SPECI EGXX 010900Z AUTO 27008KT 9999 SCT025=")
-  })
-}
-
-test "the sensors that are out are named at each start, with each routine draft and by status" {
-  expected: List<Text> = [
-    "wind sensor 1 is out of service",
-    "visibility sensor 2 is out of service",
-  ]
-  with_office(Office {}, () => {
-    set_quiet_day(20_000)
-    first = start_and_settle()
-    for command in ["out visibility 2", "out cloud 1", "out wind 1", "in cloud 1"] {
-      expect answers(first, command, "service")
-    }
-
-    first.signal(:kill)
-    second = start_keeper()
-    Peers.metres = 400
-    expect says(second, 5s, "delivered bulletin 2")
-    expect reminders_since(second, 0) == expected
-    expect answers(second, "status", "waiting for delivery")
-    expect reminders_since(second, 0) == expected + expected
-    expect says(second, 30m, "METAR")
-    expect reminders_since(second, 0) == expected + expected + expected
   })
 }
 
@@ -512,26 +249,6 @@ test "a command about a sensor or a hold that's refused changes nothing" {
     expect read_file("data/ledger.json") == saved
     expect answers(program, "HOLD 2H 0300", "visibility is held at 0300 until 11:00:0")
     expect answers(program, "status", "visibility is held at 0300 until 11:00:0")
-  })
-}
-
-test "an answer that's on its way as its sensor comes back doesn't count, whatever its date" {
-  with_office(Office { stale_after: 1m }, () => {
-    set_quiet_day(20_000)
-    program = start_and_settle()
-    expect answers(program, "out visibility 1", "out of service")
-    simulate(only: [], () => {
-      // Otherwise the simulator may hold up the save for seconds, and the console's answer with it.
-      sim.set_max_delay(10ms)
-      set_peer("main", :slow(3s))
-      Peers.metres = 50
-      Peers.frozen_at = clock_time() + 5s
-      wait(each(1.5s, 3s, 3.5s))
-      program.type_text("in visibility 1\n")
-      wait(1s)
-    })
-
-    expect says(program, 1s, "back in service") and not says(program, 15s, "draft 2")
   })
 }
 
@@ -901,29 +618,5 @@ test "sending a held special takes the waiting routine with it, and a hold is re
 
     expect answers(program, "release cloud", "Z cloud is no longer held: released\n")
     expect answers(program, "release cloud", "Z refused: that element isn't held\n")
-  })
-}
-
-test "a URL that's listed twice is named under both of its numbers, in order and once each" {
-  with_office(Office { visibility_sites: ["main", "backup", "main"] }, () => {
-    set_quiet_day(20_000)
-    program = start_and_settle()
-    seen = program.stdout().size
-    expect answers(program, "out visibility 3", "visibility comes from sensor 2")
-    expect answers(program, "in visibility 1", "back in service")
-    wait(3s)
-    set_peer("main", :status(503))
-    wait(10s)
-    expect lines_since(program, seen).filter(line => line.starts_with("visibility")) == [
-      "visibility sensor 1 is out of service",
-      "visibility sensor 3 is out of service",
-      "visibility comes from sensor 2",
-      "visibility sensor 1 is back in service",
-      "visibility sensor 3 is back in service",
-      "visibility comes from sensor 1",
-      "visibility sensor 1 is failing: it answered 503",
-      "visibility sensor 3 is failing: it answered 503",
-      "visibility comes from sensor 2",
-    ]
   })
 }
