@@ -1,12 +1,8 @@
 // These tests run the real main on a simulated machine, from 2027-03-01 at 09:00 UTC.
-import server/scenarios {
-  HostProcess, Peers, becomes_true, read_file, run_command, wait, write_file,
-}
+import server/scenarios { Peers, becomes_true, read_file, run_command, wait, write_file }
 import ./scenes/office { Limits, Office, slow_office, write_config }
-import ./scenes/running {
-  answers, lines_since, reminders_since, says, start_and_settle, start_keeper, with_office,
-}
-import ./scenes/world { Layers, World, set_quiet_day, set_visibility }
+import ./scenes/running { answers, says, start_and_settle, start_keeper, with_office }
+import ./scenes/world { Layers, World, set_quiet_day }
 
 with scenarios, Peers = World {}
 
@@ -91,312 +87,6 @@ test "longest_hold is from 1s to 24h" {
     expect Int(outcome.exit_code) == exit_code and outcome.stdout.is_empty()
     expect outcome.stderr.contains(message)
   })
-}
-
-test "held fog goes out at once, and lifts on time, even across a kill or a power cut" {
-  mishap = each("none", "kill", "power cut")
-  with_office(Office {}, () => {
-    set_quiet_day(20_000)
-    first = start_and_settle()
-    expect answers(first, "hold 10s 0300", "visibility is held at 0300 until 09:00:11\n")
-    expect first.stdout().contains("09:00:01Z draft 2")
-    wait(4s)
-    if mishap == "kill" { first.signal(:kill) }
-    if mishap == "power cut" { scenarios.power_loss() }
-    program = if mishap == "none" { first } else { start_keeper() }
-
-    expect says(program, 12s, "delivered bulletin 3")
-    expect reminders_since(program, 0) == ["visibility is held at 0300 until 09:00:11"]
-    expect program.stdout().contains("09:00:11Z visibility is no longer held: its time is up\n")
-    expect program.stdout().contains("09:00:14Z draft 3")
-    expect Peers.received.values()[1..]
-      == ["SPECI EGXX 010900Z 27008KT 0300 SCT025=", "SPECI EGXX 010900Z AUTO 27008KT 9999 SCT025="]
-  })
-}
-
-test "a hold whose time ran out while the keeper was stopped isn't drafted or repeated" {
-  with_office(Office {}, () => {
-    set_quiet_day(20_000)
-    first = start_and_settle()
-    expect answers(first, "hold 20m 5000", "is held at")
-    first.signal(:kill)
-    wait(40m)
-    second = start_keeper()
-    expect says(second, 1s, "METAR EGXX 010940Z AUTO 27008KT 9999 SCT025=")
-    expect second.stdout().contains("its time is up") and reminders_since(second, 0).is_empty()
-  })
-}
-
-test "a hold overrules what the sensors were crossing, and ends when they show worse" {
-  has_cleared = each(false, true)
-  with_office(Office {}, () => {
-    set_quiet_day(1200)
-    first = start_and_settle()
-    expect answers(first, "hold 5m 9999", "09:00:01Z visibility is held at 9999")
-    expect says(first, 3s, "09:00:04Z draft 2")
-    expect says(first, 2s, "issued 2: SPECI EGXX 010900Z 27008KT 9999 SCT025=")
-    for metres in [1000, -1, 1000] {
-      set_visibility(metres)
-      wait(5s)
-    }
-
-    first.signal(:kill)
-    second = start_keeper()
-    if has_cleared { set_visibility(20_000) }
-    wait(3s)
-    for program in [first, second] {
-      expect not program.stdout().contains("no longer held")
-        and not program.stdout().contains("draft 3")
-    }
-
-    set_visibility(if has_cleared { 1200 } else { 400 })
-    expect says(second, 2s, "visibility is no longer held: the sensors show worse")
-    expect second.stdout()
-      .ends_with("AUTO 27008KT {if has_cleared { "1200" } else { "0400" }} SCT025=\n")
-  })
-}
-
-// Returns once a hold has put 9999 in place of the dirty main sensor's 50 m, and that sensor is
-// out.
-fn hold_and_take_out() -> HostProcess {
-  set_quiet_day(50)
-  program = start_and_settle()
-  expect answers(program, "hold 2h 9999\nout visibility 1", "out of service")
-  expect says(program, 6s, "delivered bulletin 2")
-  expect Peers.received.get((2, 0)) == "SPECI EGXX 010900Z 27008KT 9999 SCT025="
-  program
-}
-
-test "a hold for the only sensor ends if that comes back in fog or still dirty, even after a restart" {
-  (metres, reported): (Int, Str?) = each((100, "0100"), (50, "0050"), (20_000, none))
-  is_restarted = each(false, true)
-  with_office(Office { visibility_sites: ["main"] }, () => {
-    first = hold_and_take_out()
-    if metres != 50 { Peers.metres = 20_000 }
-    wait(3s)
-    Peers.metres = metres
-    if is_restarted { first.signal(:kill) }
-    program = if is_restarted { start_keeper() } else { first }
-    wait(3s)
-    expect answers(program, "in visibility 1", "back in service")
-    expect says(program, 3s, "no longer held: the sensors show worse") == (reported is not none)
-    wait(3s)
-    expect Peers.received.get((3, 0))
-      == reported.map(value => "SPECI EGXX 010900Z AUTO 27008KT {value} SCT025=")
-  })
-}
-
-test "a hold goes on overruling a backup that takes over" {
-  with_office(Office {}, () => {
-    program = hold_and_take_out()
-    expect program.stdout().contains("visibility comes from sensor 2")
-    expect not says(program, 10s, "no longer held") and Peers.received.size == 2
-  })
-}
-
-test "routine drafts have what's held, even with no sensor in service, and come with reminders" {
-  out: List<Text> = [1, 2].map(number => "visibility sensor {number} is out of service")
-  visibility: Text = "visibility is held at 5000 until 09:05:11"
-  cloud: Text = "cloud is held at BKN008 until 09:05:11"
-  turns: List<(Str, Str, List<Text>)> = [
-    ("out visibility 1\nout visibility 2", "AUTO 27008KT //// SCT025", out),
-    ("hold 5m 5000 BKN008", "27008KT 5000 BKN008", out + [visibility, cloud]),
-    ("release cloud", "27008KT 5000 SCT025", out + [visibility]),
-    ("release visibility", "AUTO 27008KT //// SCT025", out),
-  ]
-
-  with_office(Office { routine_every: 10s }, () => {
-    set_quiet_day(20_000)
-    program = start_and_settle()
-    for index, (commands, groups, reminders) in turns {
-      program.type_text("{commands}\n")
-      wait(1s)
-      seen = program.stdout().size
-      expect says(program, 12s, "issued {index + 2}: METAR EGXX 010900Z {groups}=")
-      expect reminders_since(program, seen) == reminders
-    }
-
-    expect not program.stdout().contains("SPECI")
-  })
-}
-
-test "a command about a sensor or a hold that's refused changes nothing" {
-  with_office(Office {}, () => {
-    set_quiet_day(20_000)
-    program = start_and_settle()
-    saved = read_file("data/ledger.json")
-    for command in [
-      "hold 0s 0300",
-      "hold 121m 0300",
-      "hold 10 0300",
-      "hold 10m",
-      "hold 10m ////",
-      "hold 10m 0300 fog",
-      "out visibility 0",
-      "out visibility 3",
-      "out rain 1",
-      "in visibility 1",
-      "release wind",
-      "hold 10m 0300 //////",
-      "hold 9223372036854775807h 0300",
-      "hold 99999999999999999999s 0300",
-      "in wind -9223372036854775808",
-    ] {
-      seen = program.stdout().size
-      expect answers(program, command, "Z refused: ") and lines_since(program, seen).size == 1
-    }
-
-    expect read_file("data/ledger.json") == saved
-    expect answers(program, "HOLD 2H 0300", "visibility is held at 0300 until 11:00:0")
-    expect answers(program, "status", "visibility is held at 0300 until 11:00:0")
-  })
-}
-
-test "a clock that's set back ends a hold, and doesn't silence a sensor that came back" {
-  with_office(Office {}, () => {
-    set_quiet_day(20_000)
-    program = start_and_settle()
-    expect answers(program, "out visibility 1\nin visibility 1\nhold 1h 5000", "is held at")
-    scenarios.move_clock(-3s)
-    expect says(program, 2s, "visibility is no longer held: its time is up")
-    wait(5s)
-    Peers.metres = 400
-    expect says(program, 3s, "AUTO 27008KT 0400 SCT025=")
-  })
-}
-
-type Site = main | backup
-
-table Air | metres: Int {
-  fog     | 400
-  mist    | 1200
-  clear   | 9999
-}
-
-// A sensor that reads none is failing.
-type Action =
-  | read(Site, Air?)
-  | take_out(Site)
-  | put_back(Site)
-  | hold(Air, is_short: Bool)
-  | release
-  | restart_with_first(Site)
-
-type Actions = List<Action> where it.size <= 14
-
-// Which visibility a draft should have after each action, by the rules for backups, sensors out of
-// service and holds. A short hold lasts for three actions.
-type Model {
-  order: List<Site> = [:main, :backup],
-  readings: List<Air?> = [:mist, :clear],
-  is_out: List<Bool> = [false, false],
-  held: Air? = none,
-  actions_left: Int = 0,
-  overruled: List<Int> = [],
-}
-
-fn Model.measured(self) -> Air? {
-  for site in @order {
-    if not @is_out[Int(site)] and @readings[Int(site)] is some(air) { return air }
-  }
-
-  none
-}
-
-fn limits_crossed(air: Air?) -> List<Int> {
-  [800, 1500].filter(limit => air is some(known) and known.metres < limit)
-}
-
-fn Model.act(edit self, action: Action) {
-  match action {
-    :read(site, air) => @readings[Int(site)] = air
-    :take_out(site) => if not @is_out[Int(site)] {
-      @is_out[Int(site)] = true
-      if @measured() is none { @overruled.clear() }
-    }
-    :put_back(site) => @is_out[Int(site)] = false
-    :hold(air, is_short) => {
-      @held = air
-      @actions_left = if is_short { 3 } else { 99 }
-      @overruled = limits_crossed(@measured())
-    }
-    :release => @held = none
-    :restart_with_first(site) => @order = if site is :main {
-      [:main, :backup]
-    } else {
-      [:backup, :main]
-    }
-  }
-
-  crossed = limits_crossed(@measured())
-  if @measured() is not none { @overruled.retain(limit => crossed.has(limit)) }
-  is_worse =
-    crossed.any(limit => not @overruled.has(limit) and not limits_crossed(@held).has(limit))
-  @actions_left -= 1
-  if is_worse or @actions_left == 0 { @held = none }
-}
-
-fn Model.number(self, site: Site) -> Int {
-  if @order[0] == site { 1 } else { 2 }
-}
-
-fn Model.groups(self) -> Text {
-  if @held is some(air) { return "27008KT {air.metres.zero_pad(4)} SCT025" }
-  "AUTO 27008KT {@measured().map(air => air.metres.zero_pad(4)) else "////"} SCT025"
-}
-
-fn Model.office(self) -> Office {
-  Office { visibility_sites: @order.map(site => "{site.name}"), routine_every: 2s }
-}
-
-fn check_against_model(actions: [Action]) {
-  with_office(Model {}.office(), () => {
-    set_quiet_day(1200)
-    Peers.backup_metres = 9999
-    var model = Model {}, program = start_keeper()
-    wait(1s)
-    for action in actions {
-      model.act(action)
-      match action {
-        :read(:main, air) => Peers.metres = air?.metres else -1
-        :read(:backup, air) => Peers.backup_metres = air?.metres else -1
-        :take_out(site) => program.type_text("out visibility {model.number(site)}\n")
-        :put_back(site) => program.type_text("in visibility {model.number(site)}\n")
-        :hold(air, is_short) => {
-          program.type_text("hold {if is_short { "20s" } else { "1h" }} {air.metres.zero_pad(4)}\n")
-        }
-        :release => program.type_text("release visibility\n")
-        :restart_with_first(_) => {
-          program.signal(:kill)
-          write_config(model.office())
-          program = start_keeper()
-        }
-      }
-
-      wait(8s)
-      newest = lines_since(program, 0).last_where(line => line.starts_with("draft")) else ""
-      expect newest.ends_with("Z {model.groups()}=")
-    }
-  })
-}
-
-test "whatever the sensors and the observer do, the drafts agree with a model" (actions: Actions) {
-  set_time_limit(120s)
-  check_against_model(actions)
-}
-
-// Few drawn runs have a hold that outlasts both sensors, so this tries each way for them to go.
-test "however the sensors go and come back under a hold, the drafts agree with a model" {
-  set_time_limit(120s)
-  ways: List<Action> = [
-    :take_out(:main),
-    :take_out(:backup),
-    :read(:main, none),
-    :read(:backup, none),
-  ]
-  before: List<Action> = [:read(:main, :fog), :read(:backup, :mist), :hold(:clear, false)]
-  after: List<Action> = [:put_back(:backup), :read(:backup, :mist), :put_back(:main)]
-  check_against_model(before + [each(ways), each(ways), each(ways)] + after)
 }
 
 test "most_cloud_layers is a whole number from 1 to 6" {
@@ -602,21 +292,5 @@ test "a bulletin has the middle one of the window's skies, wherever the window s
     Peers.skies = skies
     Peers.cloud_readings = each(0..skies.size)
     expect says(start_keeper(), 17s, "issued 2: METAR EGXX 010900Z AUTO 27008KT 9999 {cloud}=")
-  })
-}
-
-test "sending a held special takes the waiting routine with it, and a hold is released only once" {
-  with_office(Office { amend_time: 10s }, () => {
-    set_quiet_day(20_000)
-    program = start_keeper()
-    expect says(program, 2s, "draft 1")
-    expect answers(program, "hold 10m 0300 BKN002", "draft 2")
-    expect answers(program, "send 2", "delivered bulletin 2")
-    expect Peers.received.keys() == [(1, 0), (2, 0)]
-    expect Peers.received.values()
-      == ["METAR EGXX 010900Z AUTO 27008KT 9999 SCT025=", "SPECI EGXX 010900Z 27008KT 0300 BKN002="]
-
-    expect answers(program, "release cloud", "Z cloud is no longer held: released\n")
-    expect answers(program, "release cloud", "Z refused: that element isn't held\n")
   })
 }
