@@ -6,16 +6,32 @@ import ./scenes/world { World }
 
 with scenarios, Peers = World {}
 
+fn check_refusal(exit_code: Int, message: Str, folder: Str = "data") {
+  outcome = run_command("office.json {folder}")
+  expect Int(outcome.exit_code) == exit_code and outcome.stdout.is_empty()
+  expect outcome.stderr.contains(message)
+}
+
+// A version of a bulletin, as the ledger's outbox holds it.
+fn waiting(number: Int, correction: Int, metres: Int) -> Text {
+  """
+    \{"station": "EGXX", "number": {number}, "correction": {correction}, "kind": "routine",
+      "observed_at": "2027-01-01T09:00:00Z", "weather": \{"visibility": {metres}\}\}
+    """
+}
+
 test "a mistake in the config is named" {
   (field, value, message) = each(
     ("station", `"Heathrow"`, "four capital letters"),
-    ("routine_every", `"7m"`, "must divide a day"),
+    ("station", `"egxx"`, "station"),
+    ("routine_every", `"7m"`, "routine_every must divide a day"),
     ("routine_every", `"0s"`, "from 1s to 24h"),
     ("routine_offset", `"-1m"`, "routine_offset must"),
     ("amend_time", `"5m"`, "amend_time must"),
     ("stale_after", `"10s"`, "poll_every must be less than stale_after"),
     ("deliver_to", `"ftp://receiver.invalid/b"`, "deliver_to must be an http or https URL"),
     ("wind", `{"sensors": ["ftp://sensors.invalid/wind"]}`, "http or https URL"),
+    ("cloud", `{"sensors": []}`, "at least one sensor"),
     ("limits", `{"cieling_feet": [500]}`, "cieling_feet"),
     ("limits", `{"visibility_metres": [-800, 1500]}`, "visibility_metres"),
     ("limits", `{"gust_knots": [35, 0]}`, "gust_knots"),
@@ -24,8 +40,17 @@ test "a mistake in the config is named" {
 
   with_office(slow_office, () => {
     write_config(slow_office, [(field, value)])
-    outcome = run_command("office.json data")
-    expect outcome.exit_code == 2 and outcome.stdout.is_empty() and outcome.stderr.contains(message)
+    check_refusal(2, message)
+  })
+}
+
+test "an offset has to be less than the period" {
+  // A config that's accepted gets as far as the damaged ledger.
+  (offset, exit_code, message) = each((`"30m"`, 2, "routine_offset"), (`"1799s"`, 1, "ledger"))
+  with_office(Office {}, () => {
+    write_config(Office {}, [("routine_offset", offset)])
+    write_file("data/ledger.json", `{`)
+    check_refusal(exit_code, message)
   })
 }
 
@@ -33,8 +58,7 @@ test "an offset that's less than a microsecond short of the period is refused" {
   with_office(slow_office, () => {
     times = [("routine_every", `"5.2734375s"`), ("routine_offset", `"5.2734374s"`)]
     write_config(Office { ..slow_office, amend_time: 1s }, times)
-    outcome = run_command("office.json data")
-    expect outcome.exit_code == 2 and outcome.stderr.contains("routine_offset must")
+    check_refusal(2, "routine_offset must")
   })
 }
 
@@ -51,9 +75,7 @@ test "longest_hold is from 1s to 24h" {
   with_office(slow_office, () => {
     write_config(slow_office, [("longest_hold", "\"{longest}\"")])
     write_file("data/ledger.json", `{`)
-    outcome = run_command("office.json data")
-    expect Int(outcome.exit_code) == exit_code and outcome.stdout.is_empty()
-    expect outcome.stderr.contains(message)
+    check_refusal(exit_code, message)
   })
 }
 
@@ -62,20 +84,17 @@ test "most_cloud_layers is a whole number from 1 to 6" {
   with_office(slow_office, () => {
     write_config(slow_office, [("most_cloud_layers", most)])
     write_file("data/ledger.json", `{`)
-    outcome = run_command("office.json data")
 
     // A config that's accepted gets as far as the damaged ledger.
     (exit_code, message) = if most is "1" | "6" { (1, "ledger") } else { (2, "most_cloud_layers") }
-    expect Int(outcome.exit_code) == exit_code and outcome.stdout.is_empty()
-    expect outcome.stderr.contains(message)
+    check_refusal(exit_code, message)
   })
 }
 
 test "a second copy refuses to start" {
   with_office(slow_office, () => {
     expect says(start_keeper(), 2s, "draft 1")
-    outcome = run_command("office.json data")
-    expect outcome.exit_code == 1 and outcome.stderr.contains("another copy")
+    check_refusal(1, "another copy")
   })
 }
 
@@ -84,6 +103,14 @@ test "a damaged ledger is reported, and left as it is" {
     write_file("data/ledger.json", `{"drafts": [`)
     expect run_command("office.json data").exit_code == 1
     expect read_file("data/ledger.json") == `{"drafts": [`
+  })
+}
+
+test "a ledger that could give one number two texts is refused" {
+  outbox = each(waiting(2, 0, 9999), "{waiting(1, 1, 8000)}, {waiting(1, 1, 7000)}")
+  with_office(Office {}, () => {
+    write_file("data/ledger.json", "\{\"last_number\": 1, \"outbox\": [{outbox}]\}")
+    check_refusal(1, "ledger")
   })
 }
 
@@ -98,7 +125,6 @@ test "a folder that can't be used is refused at the start" {
   // The simulated machine has a folder named data already.
   with_office(slow_office, () => {
     write_file(path, contents)
-    outcome = run_command("office.json kept")
-    expect outcome.exit_code == 1 and outcome.stdout.is_empty() and outcome.stderr.contains(message)
+    check_refusal(1, message, folder: "kept")
   })
 }

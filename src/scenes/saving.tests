@@ -1,14 +1,24 @@
 // A disk that fails or hangs, and what survives a stop, a kill or a power cut.
+import json
 import server/scenarios {
-  Peers, becomes_true, consistently, set_disk_fault, set_peer, start_command, wait,
+  Peers, becomes_true, consistently, read_file, set_disk_fault, set_peer, start_command, wait,
+  write_file,
 }
-import ./office { Office, slow_office }
+import ./office { Office, slow_office, write_config }
 import ./running {
   answers, lines_since, reminders_since, says, start_and_settle, start_keeper, with_office,
 }
 import ./world { World, set_quiet_day }
 
 with scenarios, Peers = World {}
+
+// An earlier version saved this, and it uses every field. Only its dates and URLs were changed.
+const earlier_ledger: [u8] = embed "earlier_ledger.json"
+
+// Their order means nothing.
+fn absences_in(ledger: json.Doc) -> List<Text> {
+  ledger.at("roster").at("absences").items().map(absence => absence.tree().json()).sorted()
+}
 
 // With no `faults` to replay, it tries them all.
 fn check_that_what_was_seen_arrives(faults: Str = "") {
@@ -180,5 +190,33 @@ test "whatever fails, a hold and a sensor out of service that the observer was s
         expect reminders_since(second, 0).has(line)
       }
     }
+  })
+}
+
+test "everything in a ledger that an earlier version saved is still there after a run" {
+  with_office(Office {}, () => {
+    write_config(Office {}, [
+      ("wind", `{"sensors": ["http://sensors.invalid/wind"]}`),
+      ("visibility", `{"sensors": ["http://sensors.invalid/visibility"]}`),
+      ("cloud", `{"sensors": ["http://sensors.invalid/cloud", "http://sensors.invalid/cloud"]}`),
+    ])
+
+    write_file("data/ledger.json", earlier_ledger)
+    set_peer("receiver", :down)
+    wait(30s)
+    program = start_keeper()
+    expect says(program, 6s, "cloud sensor 2 is out of service")
+    program.signal(:term)
+    expect program.wait_for_exit(1s) == 0
+
+    saved = read_file("data/ledger.json") else panic("the ledger is there")
+    expect saved.bytes != earlier_ledger  // It has been saved again, on one line.
+    before = json.parse(earlier_ledger)
+    after = json.parse(saved)
+    for field in ["drafts", "issued", "outbox", "last_number", "last_routine", "holds"] {
+      expect after.at(field).tree() == before.at(field).tree()
+    }
+
+    expect absences_in(after) == absences_in(before)
   })
 }
