@@ -4,6 +4,12 @@ import ./service { Service, allowed_skew }
 // `at` is the sensor's own time for the reading, so one that repeats itself goes stale.
 pub data Reading<T> { at: Moment, value: T }
 
+// What becomes of a reading that a sensor answers with.
+pub type Verdict =
+  | kept       // It joins its sensor's window.
+  | not_fresh  // It's already stale, or is from the future.
+  | spoiled    // It's fresh, but is from while its sensor was out of service.
+
 // Each sensor has a history of its own, oldest first, so a backup takes over with a full window.
 pub type Bank<T> {
   pub readonly histories: List<List<Reading<T>>>,
@@ -82,24 +88,24 @@ pub spec fn Bank.is_after_reading<T: Equal>(
     }
 }
 
-// Returns false, and leaves the window alone, if the reading is already stale or is from the
-// future. Nor does one join it that's from while its sensor was out of service.
+// `asked` is when the request that got this reading was made.
 pub fn Bank.record<T: Copy + Equal + Owned>(
   edit self,
   sensor: Size,
   take reading: Reading<T>,
   now: Moment,
-  asked: MonotonicTime = MonotonicTime.distant_future(),
-) -> Bool {
+  asked: MonotonicTime,
+) -> Verdict {
   require sensor < @histories.size
-  claim result == (-5s <= now - old reading.at <= @stale_after)
+  claim (result is not :not_fresh) == (-5s <= now - old reading.at <= @stale_after)
+  claim if result is not :not_fresh {
+    (result is :kept) == (old @services)[sensor].counts(old reading, asked, now)
+  }
+
   claim @is_after_reading(old self, sensor, old reading, now, asked)
 
   // A good reading brings its sensor back, and no reading puts a working sensor out of use.
-  claim if result and (old @services)[sensor].counts(old reading, asked, now) {
-    @has_fresh_reading(sensor, now)
-  }
-
+  claim if result is :kept { @has_fresh_reading(sensor, now) }
   claim every each in 0..@histories.size {
     if (old self).has_fresh_reading(each, now) { @has_fresh_reading(each, now) }
   }
@@ -112,7 +118,9 @@ pub fn Bank.record<T: Copy + Equal + Owned>(
   }
 
   is_fresh = @is_fresh(reading.at, now)
-  if not @services[sensor].admit(reading, is_fresh, asked, now) { return is_fresh }
+  if not @services[sensor].admit(reading, is_fresh, asked, now) {
+    return if is_fresh { :spoiled } else { :not_fresh }
+  }
 
   // This also drops an earlier copy of the reading, and any that a clock that was set back has left
   // in the future.
@@ -120,7 +128,7 @@ pub fn Bank.record<T: Copy + Equal + Owned>(
   before = @histories[sensor].filter(earlier => window_start < earlier.at < reading.at)
   after = @histories[sensor].filter(later => later.at > reading.at and @is_fresh(later.at, now))
   @histories[sensor] = before + [reading] + after
-  true
+  :kept
 }
 
 pub spec fn Bank.differs_only_in(self, sensor: Int, before: Bank<T>) -> Bool {
@@ -202,16 +210,18 @@ pub fn answer_is_never_kept<T: Copy + Equal + Owned>(
   edit sensors: Bank<T>,
   sensor: Size,
   take reading: Reading<T>,
+  asked: MonotonicTime,
   answered: Moment,
   back: Moment,
   back_at: MonotonicTime,
+  asked_again: MonotonicTime,
   repeated: Moment,
 ) {
   proved require sensor < sensors.histories.size
   claim sensors.histories[sensor].is_empty()
 
   sensors.take_out(sensor)
-  _ = sensors.record(sensor, reading, answered)
+  _ = sensors.record(sensor, reading, answered, asked)
   _ = sensors.put_back(sensor, back, back_at)
-  _ = sensors.record(sensor, reading, repeated)
+  _ = sensors.record(sensor, reading, repeated, asked_again)
 }

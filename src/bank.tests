@@ -2,8 +2,18 @@ const start = Moment.from_seconds(1_800_000_000)
 
 fn two_sensors() -> Bank<Int> { Bank<Int>.new(2, stale_after: 1m, window: 2m) }
 
+// Records the answer to a request that was made after any `put_back`.
+fn Bank.offer<T: Copy + Equal + Owned>(
+  edit self,
+  sensor: Size,
+  take reading: Reading<T>,
+  now: Moment,
+) -> Verdict {
+  @record(sensor, reading, now, asked: MonotonicTime.distant_future())
+}
+
 fn Bank.hear<T: Copy + Equal + Owned>(edit self, sensor: Size, after: Duration, take value: T) {
-  expect @record(sensor, Reading { at: start + after, value }, start + after)
+  expect @offer(sensor, Reading { at: start + after, value }, start + after) != :not_fresh
 }
 
 test "the backup takes over with its own samples, and gives way when the main sensor is back" {
@@ -29,16 +39,17 @@ test "the window rolls on" {
 test "a reading that's repeated counts once, and goes stale" {
   var sensors = two_sensors()
   frozen = Reading { at: start, value: 7 }
-  expect sensors.record(0, frozen, start) and sensors.record(0, frozen, start + 30s)
+  expect sensors.offer(0, frozen, start) == :kept
+  expect sensors.offer(0, frozen, start + 30s) == :kept
   expect sensors.samples(start + 30s) == [7]
-  expect not sensors.record(0, frozen, start + 61s)
+  expect sensors.offer(0, frozen, start + 61s) == :not_fresh
   expect sensors.in_use(start + 61s) is none
 }
 
 test "a reading that comes out of turn doesn't push out newer ones" {
   var sensors = two_sensors()
   for step in 0..5 { sensors.hear(0, 10s * step, step) }
-  expect sensors.record(0, Reading { at: start + 5s, value: 9 }, start + 50s)
+  expect sensors.offer(0, Reading { at: start + 5s, value: 9 }, start + 50s) == :kept
   expect sensors.samples(start + 50s) == [0, 9, 1, 2, 3, 4]
   expect sensors.in_use(start + 100s) == 0
 }
@@ -46,7 +57,8 @@ test "a reading that comes out of turn doesn't push out newer ones" {
 test "a reading from the future is refused, and doesn't push out good ones" {
   var sensors = two_sensors()
   sensors.hear(0, 0s, 1)
-  expect not sensors.record(0, Reading { at: start + each(6s, 24h * 9999), value: 2 }, start)
+  expect sensors.offer(0, Reading { at: start + each(6s, 24h * 9999), value: 2 }, start)
+    == :not_fresh
   expect sensors.samples(start) == [1]
 }
 
@@ -72,10 +84,10 @@ test "only a gap of more than stale_after is an outage" {
 test "an outage goes by the readings' own times, and not by when they came" {
   (late, expected): (Duration, List<Int>) = each((5s, [3]), (30s, [1, 2, 3]))
   var sensors = two_sensors()
-  expect sensors.record(0, Reading { at: start, value: 1 }, start + 60s)
-  expect sensors.record(0, Reading { at: start + 66s, value: 3 }, start + 62s)
+  expect sensors.offer(0, Reading { at: start, value: 1 }, start + 60s) == :kept
+  expect sensors.offer(0, Reading { at: start + 66s, value: 3 }, start + 62s) == :kept
   expect sensors.samples(start + 62s) == [3]
-  expect sensors.record(0, Reading { at: start + late, value: 2 }, start + 64s)
+  expect sensors.offer(0, Reading { at: start + late, value: 2 }, start + 64s) == :kept
   expect sensors.samples(start + 64s) == expected
 }
 
@@ -100,10 +112,13 @@ test "a reading from while a sensor was out doesn't count if it comes late, or c
   var sensors = two_sensors()
   sensors.take_out(0)
   asked = Clock.monotonic()
-  if not is_late { expect sensors.record(0, dirty, start) }
+  if not is_late { expect sensors.offer(0, dirty, start) == :spoiled }
   _ = sensors.put_back(0, start + 1s, Clock.monotonic())
-  if is_late { expect sensors.record(0, dirty, start + 2s, asked) }
-  expect sensors.record(0, dirty, start + 3s)
+  if is_late {
+    expect sensors.record(0, dirty, start + 2s, asked) == :spoiled
+  }
+
+  expect sensors.offer(0, dirty, start + 3s) == :spoiled
   expect sensors.in_use(start + 3s) is none
 
   sensors.hear(0, 6s, 2)
@@ -121,7 +136,7 @@ test "a sensor that came back isn't silenced when the clocks are set back" {
 test "a new reading counts even if one from out of service had the same date" {
   var sensors = two_sensors()
   sensors.take_out(0)
-  expect not sensors.record(0, Reading { at: start + 1h, value: 1 }, start)
+  expect sensors.offer(0, Reading { at: start + 1h, value: 1 }, start) == :not_fresh
   _ = sensors.put_back(0, start, Clock.monotonic())
   sensors.hear(0, 1h, 1)
   expect sensors.in_use(start + 1h) is none

@@ -1,6 +1,7 @@
 import ./bank { Reading }
 import ./helpers { nine_o_clock, weather_of }
 import ./ledger { Ledger }
+import ./sensors { Sample }
 import ./summary { WindSample }
 
 fn office_with(limits: Thresholds) -> Config {
@@ -38,11 +39,8 @@ test "a drafted wind is past a gust limit exactly when a reading reaches it, and
   var now = nine_o_clock
   for knots in readings {
     now += 1ms
-    expect airfield.record(
-      0,
-      Reading { at: now, value: :wind(WindSample { degrees: 270, knots }) },
-      now,
-    )
+    reading = Reading { at: now, value: Sample.wind(WindSample { degrees: 270, knots }) }
+    expect airfield.record(0, reading, now, Clock.monotonic()) == :kept
   }
 
   draft = duty.advance(edit book, airfield.weather(now), now).drafted else panic("a routine is due")

@@ -76,8 +76,8 @@ fn Poller.take_reading(self) {
   asked = Clock.monotonic()
   reading = feed.read(@element, @address)
   now = Clock.now()
-  are_fresh = @positions.map(position => Airfield.record(position, reading, now, asked))
-  if are_fresh.has(false) {
+  verdicts = @positions.map(position => Airfield.record(position, reading, now, asked))
+  if verdicts.has(:not_fresh) {
     fail feed.Fault { reason: "its reading is dated {reading.at}" }
   }
 }

@@ -1,5 +1,5 @@
 // All of the airfield's sensors, and the weather that they show.
-import ./bank { Bank, Reading }
+import ./bank { Bank, Reading, Verdict }
 import ./limits { Limit }
 import ./summary { WindSample }
 import ./weather { Metres, Sky, Weather }
@@ -14,15 +14,14 @@ pub data Sensors {
   gust_limits: List<Int>,
 }
 
-// `sensor` is a position among those of the sample's kind. Returns false if the reading isn't
-// fresh.
+// `sensor` is a position among those of the sample's kind.
 pub fn Sensors.record(
   edit self,
   sensor: Size,
   reading: Reading<Sample>,
   now: Moment,
-  asked: MonotonicTime = MonotonicTime.distant_future(),
-) -> Bool {
+  asked: MonotonicTime,
+) -> Verdict {
   // The reading goes to its own sensor with its own time, and the other kinds are left alone.
   claim if reading.value is :wind(value) {
     @wind.is_after_reading(old @wind, sensor, Reading { at: reading.at, value }, now, asked)
