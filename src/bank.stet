@@ -151,8 +151,7 @@ pub fn Bank.take_out(edit self, sensor: Size) {
   @services[sensor].take_out()
 }
 
-// Returns the time that the sensor's readings have to be dated after.
-pub fn Bank.put_back(edit self, sensor: Size, now: Moment, back_at: MonotonicTime) -> Moment {
+pub fn Bank.put_back(edit self, sensor: Size, now: Moment, back_at: MonotonicTime?) {
   require sensor < @histories.size
   claim @differs_only_in(sensor, old self) and not @services[sensor].is_out
   claim identical(@histories, old @histories)
@@ -166,6 +165,16 @@ pub fn Bank.remember<T: Copy + Equal + Owned>(edit self, sensor: Size, reading: 
   require sensor < @histories.size
 
   @services[sensor].remember(reading)
+}
+
+// The positions of the sensors that are out of service.
+pub fn Bank.out_of_service(self) -> List<Size> {
+  var found = List<Size>()
+  for sensor, state in @services {
+    if state.is_out { found.push(sensor) }
+  }
+
+  found
 }
 
 // The position of the first sensor that's fresh.
@@ -222,6 +231,6 @@ pub fn answer_is_never_kept<T: Copy + Equal + Owned>(
 
   sensors.take_out(sensor)
   _ = sensors.record(sensor, reading, answered, asked)
-  _ = sensors.put_back(sensor, back, back_at)
+  sensors.put_back(sensor, back, back_at)
   _ = sensors.record(sensor, reading, repeated, asked_again)
 }

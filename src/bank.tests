@@ -99,7 +99,8 @@ test "a sensor that's out of service gives way at once, and comes back with an e
   sensors.hear(0, 10s, 2)
   expect sensors.samples(start + 10s) == [20]
 
-  expect sensors.put_back(0, start + 15s, Clock.monotonic()) == start + 15s
+  sensors.put_back(0, start + 15s, Clock.monotonic())
+  expect sensors.services[0].absent_until == start + 15s
   expect sensors.samples(start + 15s) == [20]
   sensors.hear(0, 20s, 3)
   expect sensors.samples(start + 20s) == [3]
@@ -113,7 +114,7 @@ test "a reading from while a sensor was out doesn't count if it comes late, or c
   sensors.take_out(0)
   asked = Clock.monotonic()
   if not is_late { expect sensors.offer(0, dirty, start) == :spoiled }
-  _ = sensors.put_back(0, start + 1s, Clock.monotonic())
+  sensors.put_back(0, start + 1s, Clock.monotonic())
   if is_late {
     expect sensors.record(0, dirty, start + 2s, asked) == :spoiled
   }
@@ -128,7 +129,7 @@ test "a reading from while a sensor was out doesn't count if it comes late, or c
 test "a sensor that came back isn't silenced when the clocks are set back" {
   var sensors = two_sensors()
   sensors.take_out(0)
-  _ = sensors.put_back(0, start + 20s, Clock.monotonic())
+  sensors.put_back(0, start + 20s, Clock.monotonic())
   for step in 0..4 { sensors.hear(0, 9s * step, step) }
   expect sensors.samples(start + 27s) == [0, 1, 2, 3]
 }
@@ -137,7 +138,7 @@ test "a new reading counts even if one from out of service had the same date" {
   var sensors = two_sensors()
   sensors.take_out(0)
   expect sensors.offer(0, Reading { at: start + 1h, value: 1 }, start) == :not_fresh
-  _ = sensors.put_back(0, start, Clock.monotonic())
+  sensors.put_back(0, start, Clock.monotonic())
   sensors.hear(0, 1h, 1)
   expect sensors.in_use(start + 1h) is none
   sensors.hear(0, 1h, 2)

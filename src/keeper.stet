@@ -5,6 +5,7 @@ import cores
 import queue
 import tasks
 import web { Http }
+import ./airfield { Airfield }
 import ./bulletin { Bulletin }
 import ./config { Config }
 import ./console { Lines }
@@ -12,7 +13,7 @@ import ./courier { Answer }
 import ./desk { Desk }
 import ./ledger { Ledger }
 import ./observer { Command }
-import ./polling { Airfield, FirstTries }
+import ./polling { FirstTries }
 import ./sensors { Element }
 import ./storage { Storage }
 import ./wording
@@ -110,7 +111,8 @@ fn keep_bulletins(office: Config, take book: Ledger) {
       Airfield = office.new_sensors(),
       FirstTries = queue.Queue<Element>.new(pollers.size),
       Parcels = queue.Queue<Bulletin>.new(1) {
-    keeper.book.roster.restore(office)
+    airfield.restore(office, keeper.book.roster)
+    keeper.book.roster = airfield.copy_roster(office)
     _ = tasks.all(
       () => {
         // The first bulletin mustn't call a working sensor missing.
@@ -122,7 +124,7 @@ fn keep_bulletins(office: Config, take book: Ledger) {
       () => observer.keep_listening(command => { _ = queue.put(events, :typed(command)) }),
     )
 
-    keeper.book.roster.note_answers(office)
+    keeper.book.roster = airfield.copy_roster(office)
   }
 
   // The stop may have cut a save short. Whatever the observer was told of has either been saved, or
@@ -224,14 +226,16 @@ fn Keeper.obey(edit self, command: Command) {
     :send(number) => @news.append(@book.release(number).map(sent => wording.issued(sent)))
     :correct(number, changes) => @news.push(wording.issued(@book.correct(number, changes)))
     :take_out(element, number) => {
-      positions = @book.roster.take_out(@office, element, number)
+      positions = airfield.take_out(@office, element, number)
+      @book.roster = airfield.copy_roster(@office)
 
       // No look can be clear of a limit now, so the hold would overrule whatever comes back.
       if Airfield.in_use(element, Clock.now()) is none { @book.holds.stop_overruling(element) }
       @news.append(positions.map(position => wording.out_of_service(element, position)))
     }
     :put_back(element, number) => {
-      positions = @book.roster.put_back(@office, element, number, Clock.now())
+      positions = airfield.put_back(@office, element, number, Clock.now())
+      @book.roster = airfield.copy_roster(@office)
       @news.append(positions.map(position => wording.back_in_service(element, position)))
     }
     :hold(span, values) => {
@@ -240,8 +244,11 @@ fn Keeper.obey(edit self, command: Command) {
       @news.append(placed.map(hold => wording.held(hold)))
     }
     :release(element) => @news.push(wording.no_longer_held(@book.holds.release(element)))
-    :status =>
-      @news.append(@sources.values() + wording.reminders(@office, @book) + wording.status(@book))
+    :status => @news.append(
+      @sources.values()
+        + wording.reminders(airfield.out_of_service(), @book)
+        + wording.status(@book)
+    )
   }
 }
 
@@ -260,7 +267,7 @@ fn Keeper.advance(edit self) {
   for sent in progress.issued { @news.push(wording.issued(sent)) }
   if progress.drafted is some(draft) { @news.push(wording.draft(draft)) }
   if is_first_look or progress.drafted?.bulletin.kind == :routine {
-    @news.append(wording.reminders(@office, @book))
+    @news.append(wording.reminders(airfield.out_of_service(), @book))
   }
 }
 
@@ -277,7 +284,7 @@ fn Keeper.start_save(edit self) {
 // caught up and the news is told, or else that might never happen.
 fn Keeper.save_answers(edit self) {
   if @unsaved_since is not none { return }
-  @book.roster.note_answers(@office)
+  @book.roster = airfield.copy_roster(@office)
   @start_save()
 }
 

@@ -1,20 +1,11 @@
 // Keeps reading every sensor, each in a task of its own, so one that hangs delays no other.
 import queue
 import tasks
+import ./airfield { Airfield }
 import ./config { Config }
 import ./console
 import ./feed
-import ./sensors { Element, Sensors }
-
-pub shared port Airfield = Sensors {
-  record,
-  take_out,
-  put_back,
-  answers,
-  remember,
-  in_use,
-  weather,
-}
+import ./sensors { Element }
 
 // Each poller puts its sensor's kind here, once its first try is over.
 pub shared port FirstTries = queue.Queue<Element> { handle }

@@ -1,6 +1,9 @@
 // All of the airfield's sensors, and the weather that they show.
+import system { Setting }
 import ./bank { Bank, Reading, Verdict }
 import ./limits { Limit }
+import ./roster { Absence, Sensor }
+import ./service { Service }
 import ./summary { WindSample }
 import ./weather { Metres, Sky, Weather }
 
@@ -65,14 +68,13 @@ pub fn Sensors.take_out(edit self, element: Element, sensor: Size) {
   }
 }
 
-// Returns the time that the sensor's readings have to be dated after.
 pub fn Sensors.put_back(
   edit self,
   element: Element,
   sensor: Size,
   now: Moment,
-  back_at: MonotonicTime,
-) -> Moment {
+  back_at: MonotonicTime?,
+) {
   match element {
     :wind => @wind.put_back(sensor, now, back_at)
     :visibility => @visibility.put_back(sensor, now, back_at)
@@ -80,26 +82,60 @@ pub fn Sensors.put_back(
   }
 }
 
-// What a sensor has answered while it was out of service, oldest first.
-pub fn Sensors.answers(self, element: Element, sensor: Size) -> List<Reading<Sample>> {
+pub fn Sensors.out_of_service(self, element: Element) -> List<Size> {
   match element {
-    :wind => @wind.services[sensor].answers.map(each => Reading {
-      at: each.at,
-      value: Sample.wind(each.value),
-    })
-    :visibility => @visibility.services[sensor].answers.map(each => Reading {
-      at: each.at,
-      value: Sample.visibility(each.value),
-    })
-    :cloud => @cloud.services[sensor].answers.map(each => Reading {
-      at: each.at,
-      value: Sample.cloud(each.value),
-    })
+    :wind => @wind.out_of_service()
+    :visibility => @visibility.out_of_service()
+    :cloud => @cloud.out_of_service()
   }
 }
 
-// Gives back one of those from an earlier run.
-pub fn Sensors.remember(edit self, sensor: Size, reading: Reading<Sample>) {
+// What's saved of this element's sensors that are out or have been, given their URLs in order.
+pub fn Sensors.absences(self, element: Element, addresses: [Setting]) -> List<Absence> {
+  match element {
+    :wind => absences_of(element, addresses, @wind.services, value => Sample.wind(value))
+    :visibility =>
+      absences_of(element, addresses, @visibility.services, value => Sample.visibility(value))
+    :cloud => absences_of(element, addresses, @cloud.services, value => Sample.cloud(value))
+  }
+}
+
+fn absences_of<T>(
+  element: Element,
+  addresses: [Setting],
+  services: [Service<T>],
+  to_sample: fn(T) -> Sample,
+) -> List<Absence> {
+  var found = List<Absence>()
+  for position, state in services {
+    if not state.is_out and state.absent_until is none { continue }
+
+    // A URL that's listed twice is saved once.
+    sensor = Sensor { element, address: "{addresses[position]}" }
+    if found.any(absence => absence.sensor == sensor) { continue }
+    found.push(Absence {
+      sensor,
+      until: if state.is_out { none } else { state.absent_until },
+      answers: state.answers.map(answer => Reading {
+        at: answer.at,
+        value: to_sample(answer.value),
+      }),
+    })
+  }
+
+  found
+}
+
+// Gives a sensor of a new run the absence that an earlier run saved.
+pub fn Sensors.restore(edit self, sensor: Size, absence: Absence) {
+  for answer in absence.answers { @remember(sensor, answer) }
+  match absence.until {
+    none => @take_out(absence.sensor.element, sensor)
+    some(until) => @put_back(absence.sensor.element, sensor, until, back_at: none)
+  }
+}
+
+fn Sensors.remember(edit self, sensor: Size, reading: Reading<Sample>) {
   at = reading.at
   match reading.value {
     :wind(value) => @wind.remember(sensor, Reading { at, value })

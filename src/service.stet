@@ -1,4 +1,5 @@
 // Whether one sensor is in service, and which of its readings are from while it wasn't.
+// airfield.stet says how this is saved.
 import ./bank { Reading }
 
 // A sensor's clock may run this far ahead of ours.
@@ -13,8 +14,11 @@ const most_answers = 1000
 // can be trusted to tell them apart. Any that no poll saw is dated up to `spoiled_until`.
 pub type Service<T> {
   pub readonly is_out: Bool = false,
+  // When it came back. That's none if it was in an earlier run, whose requests are all over.
   pub readonly back_at: MonotonicTime? = none,
   pub readonly spoiled_until: Moment? = none,
+  // What `spoiled_until` was as it came back, for the next run to start from.
+  pub readonly absent_until: Moment? = none,
   pub readonly answers: List<Reading<T>> = [],
 }
 
@@ -59,6 +63,7 @@ pub spec fn Service.is_after_answer<T: Equal>(
 ) -> Bool {
   @is_out == before.is_out
     and @back_at == before.back_at
+    and @absent_until == before.absent_until
     and (if before.was_out(asked) {
       @has_just_noted(before, reading)
     } else {
@@ -83,7 +88,7 @@ pub spec fn Service.is_after_return(
   self,
   before: Service<T>,
   now: Moment,
-  back_at: MonotonicTime,
+  back_at: MonotonicTime?,
 ) -> Bool {
   not @is_out
     and @back_at == back_at
@@ -93,15 +98,13 @@ pub spec fn Service.is_after_return(
     }
 }
 
-// Returns the time that its readings have to be dated after.
-pub fn Service.put_back(edit self, now: Moment, back_at: MonotonicTime) -> Moment {
-  claim @is_after_return(old self, now, back_at) and @spoiled_until == result
+pub fn Service.put_back(edit self, now: Moment, back_at: MonotonicTime?) {
+  claim @is_after_return(old self, now, back_at) and @absent_until == @spoiled_until
 
-  until = max(@cutoff(now) else now, now)
   @is_out = false
   @back_at = back_at
-  @spoiled_until = until
-  until
+  @spoiled_until = max(@cutoff(now) else now, now)
+  @absent_until = @spoiled_until
 }
 
 // Notes an answer from while it was out.

@@ -1,7 +1,6 @@
 // How drafts, bulletins and sensors are shown to the observer.
 import time
 import ./bulletin { Bulletin }
-import ./config { Config }
 import ./courier { Answer }
 import ./groups
 import ./holds { Ending, Hold }
@@ -53,12 +52,9 @@ pub fn answered(sent: Bulletin, answer: Answer) -> Text {
 }
 
 // What the observer has asked for, and might forget.
-pub fn reminders(office: Config, book: Ledger) -> List<Text> {
-  absent = Element.all.flat_map(element => {
-    book.roster.out_of_service(office, element).map(position => out_of_service(element, position))
-  })
-
-  absent + book.holds.all.map(hold => held(hold))
+pub fn reminders(absent: [(Element, Size)], book: Ledger) -> List<Text> {
+  absent.map(((element, position)) => out_of_service(element, position))
+    + book.holds.all.map(hold => held(hold))
 }
 
 pub fn status(book: Ledger) -> List<Text> {
