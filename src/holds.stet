@@ -125,13 +125,20 @@ pub fn Holds.release(edit self, element: Element) -> Ending {
   Ending { element, reason: :released }
 }
 
-// Leaves this element's hold, if it has one, as if it had been typed while the value was missing.
-pub fn Holds.stop_overruling(edit self, element: Element) {
+// One of this element's sensors has been taken out of service. If that leaves none fresh, no look
+// can be clear of a limit, and the hold would overrule whatever comes back. So it's left as if it
+// had been typed while the value was missing.
+pub fn Holds.note_sensor_out(edit self, element: Element, is_any_fresh: Bool) {
   claim @all.size == old @all.size and every at, before in old @all {
     @all[at]
-      == if element_of(before.value) == element { Hold { ..before, overruled: [] } } else { before }
+      == if element_of(before.value) == element and not is_any_fresh {
+        Hold { ..before, overruled: [] }
+      } else {
+        before
+      }
   }
 
+  if is_any_fresh { return }
   for edit hold in @all {
     if element_of(hold.value) == element { hold.overruled.clear() }
   }

@@ -7,10 +7,10 @@ import tasks
 import web { Http }
 import ./airfield { Airfield }
 import ./bulletin { Bulletin }
+import ./clerk { Clerk }
 import ./config { Config }
 import ./console { Lines }
 import ./courier { Answer }
-import ./desk { Desk }
 import ./ledger { Ledger }
 import ./observer { Command }
 import ./polling { FirstTries }
@@ -56,7 +56,7 @@ fn stopped(take request: queue.Request<Thread>) -> queue.Response<Thread> {
 
 type Keeper {
   office: Config,
-  duty: Desk,
+  clerk: Clerk,
   book: Ledger,
   // This is none at first, since what a killed run wrote may not have reached the disk.
   saved: Ledger? = none,
@@ -65,8 +65,7 @@ type Keeper {
   is_warned: Bool = false,
   is_saving: Bool = false,
   is_delivering: Bool = false,
-  news: List<Text> = [],                // what to tell the observer after the next save
-  sources: Map<Element, Text> = Map(),  // what the observer was last told of each
+  news: List<Text> = [],  // what to tell the observer after the next save
 }
 
 // Runs until it's canceled, and then ends the program. Saving and printing each get a thread of
@@ -103,7 +102,7 @@ fn quit_when_stopped() {
 fn keep_bulletins(office: Config, take book: Ledger) {
   claim never uses files
 
-  var keeper = Keeper { office, duty: office.new_desk(), book }
+  var keeper = Keeper { office, clerk: Clerk(office), book }
   pollers = polling.new_pollers(office)
 
   // The client's own log would block while nobody reads standard error.
@@ -175,7 +174,7 @@ fn Keeper.keep(edit self) {
   var next: tasks.Next<Event> = :not_yet
   while not tasks.is_canceled() {
     if next is :ok(event) { @handle(event) }
-    @advance()
+    @news.append(@clerk.look(edit @book))
     @start_save()
     @tell_news()
     @save_answers()
@@ -206,7 +205,7 @@ fn Keeper.handle(edit self, event: Event) {
       @is_delivering = false
       @news.push(wording.answered(parcel, answer))
     }
-    :typed(command) => @obey(command) catch refusal { @news.push("refused: {refusal.message}") }
+    :typed(command) => @news.append(@clerk.answer(edit @book, @office, command))
     :saved(on_disk) => {
       @saved = on_disk
       @is_saving = false
@@ -217,57 +216,6 @@ fn Keeper.handle(edit self, event: Event) {
       @is_saving = false
       @save_failure = reason
     }
-  }
-}
-
-fn Keeper.obey(edit self, command: Command) {
-  match command {
-    :amend(number, changes) => @news.push(wording.draft(@book.amend(number, changes)))
-    :send(number) => @news.append(@book.release(number).map(sent => wording.issued(sent)))
-    :correct(number, changes) => @news.push(wording.issued(@book.correct(number, changes)))
-    :take_out(element, number) => {
-      positions = airfield.take_out(@office, element, number)
-      @book.roster = airfield.copy_roster(@office)
-
-      // No look can be clear of a limit now, so the hold would overrule whatever comes back.
-      if Airfield.in_use(element, Clock.now()) is none { @book.holds.stop_overruling(element) }
-      @news.append(positions.map(position => wording.out_of_service(element, position)))
-    }
-    :put_back(element, number) => {
-      positions = airfield.put_back(@office, element, number, Clock.now())
-      @book.roster = airfield.copy_roster(@office)
-      @news.append(positions.map(position => wording.back_in_service(element, position)))
-    }
-    :hold(span, values) => {
-      now = Clock.now()
-      placed = @duty.hold(edit @book, values, span, Airfield.weather(now), now)
-      @news.append(placed.map(hold => wording.held(hold)))
-    }
-    :release(element) => @news.push(wording.no_longer_held(@book.holds.release(element)))
-    :status => @news.append(
-      @sources.values()
-        + wording.reminders(airfield.out_of_service(), @book)
-        + wording.status(@book)
-    )
-  }
-}
-
-fn Keeper.advance(edit self) {
-  now = Clock.now()
-  is_first_look = @duty.lookout.last_look is none
-  for element in Element.all {
-    source = wording.source(element, Airfield.in_use(element, now))
-    if @sources.get(element) != source { @news.push(source) }
-    @sources[element] = source
-  }
-
-  (ended, progress) = @duty.observe(edit @book, Airfield.weather(now), now)
-  for ending in ended { @news.push(wording.no_longer_held(ending)) }
-  for draft in progress.withdrawn { @news.push(wording.withdrawn(draft)) }
-  for sent in progress.issued { @news.push(wording.issued(sent)) }
-  if progress.drafted is some(draft) { @news.push(wording.draft(draft)) }
-  if is_first_look or progress.drafted?.bulletin.kind == :routine {
-    @news.append(wording.reminders(airfield.out_of_service(), @book))
   }
 }
 
