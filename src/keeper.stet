@@ -10,40 +10,23 @@ import ./bulletin { Bulletin }
 import ./clerk { Clerk }
 import ./config { Config }
 import ./console { Lines }
-import ./courier { Answer }
+import ./courier
+import ./inbox { Event, Events }
 import ./ledger { Ledger }
-import ./observer { Command }
+import ./news { News }
+import ./observer
 import ./polling { FirstTries }
+import ./saving { Copies, LastCopy, Saver }
 import ./sensors { Element }
 import ./storage { Storage }
 import ./wording
 
 const tick = 1s
 
-// News waits this long for a save, and then it's told with a warning.
-const patience = 2s
-
-// A stop waits this long for the disk.
-const last_chance = 5s
-
-type Event = answered(Bulletin, Answer) | typed(Command) | saved(Ledger) | not_saved(reason: Text)
-
-locked port Events = queue.Queue<Event> { handle }
-fn events(take request: queue.Request<Event>) -> queue.Response<Event> { Events.handle(request) }
-
 shared port Parcels = queue.Queue<Bulletin> { handle }
 
 fn parcels(take request: queue.Request<Bulletin>) -> queue.Response<Bulletin> {
   Parcels.handle(request)
-}
-
-locked port Copies = queue.Queue<Ledger> { handle }
-fn copies(take request: queue.Request<Ledger>) -> queue.Response<Ledger> { Copies.handle(request) }
-
-locked port LastCopy = queue.Queue<Ledger> { handle }
-
-fn last_copy(take request: queue.Request<Ledger>) -> queue.Response<Ledger> {
-  LastCopy.handle(request)
 }
 
 type Thread = bulletins | saving | printing
@@ -58,14 +41,9 @@ type Keeper {
   office: Config,
   clerk: Clerk,
   book: Ledger,
-  // This is none at first, since what a killed run wrote may not have reached the disk.
-  saved: Ledger? = none,
-  unsaved_since: MonotonicTime? = none,  // set until the disk has caught up with `book`
-  save_failure: Text? = none,
-  is_warned: Bool = false,
-  is_saving: Bool = false,
+  saver: Saver = Saver.new(),
+  news: News = News.new(),
   is_delivering: Bool = false,
-  news: List<Text> = [],  // what to tell the observer after the next save
 }
 
 // Runs until it's canceled, and then ends the program. Saving and printing each get a thread of
@@ -80,7 +58,7 @@ pub fn run(office: Config, disk: Storage, book: Ledger) {
       thread = Thread.all[core]
       match thread {
         :bulletins => keep_bulletins(office, book)
-        :saving => keep_saving(disk)
+        :saving => saving.keep_saving(disk)
         :printing => console.keep_printing()
       }
 
@@ -92,7 +70,7 @@ pub fn run(office: Config, disk: Storage, book: Ledger) {
 
 // A thread that's stuck on the disk would never return, so the program doesn't wait for that.
 fn quit_when_stopped() {
-  tasks.uncanceled(last_chance, () => {
+  tasks.uncanceled(saving.last_chance, () => {
     for _ in Thread.all { _ = queue.pop(stopped) }
   })
 
@@ -120,49 +98,19 @@ fn keep_bulletins(office: Config, take book: Ledger) {
       },
       () => polling.keep_polling(pollers, office.poll_every.duration()),
       () => keep_delivering(config.url(office.deliver_to)),
-      () => observer.keep_listening(command => { _ = queue.put(events, :typed(command)) }),
+      () => observer.keep_listening(command => { _ = inbox.put(:typed(command)) }),
     )
 
     keeper.book.roster = airfield.copy_roster(office)
   }
 
-  // The stop may have cut a save short. Whatever the observer was told of has either been saved, or
-  // came with a warning, so there's nothing to add if this fails.
-  if keeper.unsaved_since is not none or keeper.saved != keeper.book {
-    _ = queue.try_put(last_copy, keeper.book)
-  }
-
-  queue.close(last_copy)
-}
-
-fn keep_saving(disk: Storage) {
-  while queue.pop(copies) is :ok(book) {
-    outcome = save(disk, book)
-    if not queue.put(events, outcome) { break }
-
-    // The keeper asks again at once after a failure.
-    if outcome is :not_saved(_) and tasks.sleep(tick) is not :woke { break }
-  }
-
-  tasks.uncanceled(last_chance, () => {
-    if queue.pop(last_copy) is :ok(book) { _ = save(disk, book) }
-  })
-}
-
-fn save(disk: Storage, book: Ledger) -> Event {
-  // A ledger only counts as saved once the disk has taken that very one.
-  claim if result is :saved(on_disk) {
-    any Storage.save(_, written) returned _ { written == on_disk }
-  }
-
-  disk.save(book) catch e { return :not_saved("{e}") }
-  :saved(book)
+  keeper.saver.finish(keeper.book)
 }
 
 fn keep_delivering(receiver: Url) {
   while queue.pop(parcels) is :ok(parcel) {
     answer = courier.deliver(receiver, parcel) else return
-    if not queue.put(events, :answered(parcel, answer)) { return }
+    if not inbox.put(:answered(parcel, answer)) { return }
   }
 }
 
@@ -174,80 +122,49 @@ fn Keeper.keep(edit self) {
   var next: tasks.Next<Event> = :not_yet
   while not tasks.is_canceled() {
     if next is :ok(event) { @handle(event) }
-    @news.append(@clerk.look(edit @book))
-    @start_save()
-    @tell_news()
+    @news.add(@clerk.look(edit @book))
+    @saver.start(@book)
+    @news.tell(@saver.status())
     @save_answers()
     if @next_parcel() is some(parcel) { @is_delivering = queue.try_put(parcels, parcel) }
-    next = tasks.limit_waits(tick, () => queue.pop(events))
+    next = inbox.next(tick)
   }
 }
 
 fn Keeper.next_parcel(self) -> Bulletin? {
   // Only what's on disk is sent, so a crash can't give its number to another text.
-  claim if result is some(parcel) { @saved is some(on_disk) and on_disk.outbox.first() == parcel }
+  claim if result is some(parcel) {
+    @saver.on_disk is some(on_disk) and on_disk.outbox.first() == parcel
+  }
 
   // Nothing that's saved waits while the courier is free, and nothing is handed to it twice at
   // once.
-  claim if @saved == @book and not @is_delivering { result == @book.outbox.first() }
+  claim if @saver.on_disk == @book and not @is_delivering { result == @book.outbox.first() }
   claim if @is_delivering { result is none }
 
   parcel = try @book.outbox.first()
-  if @is_delivering or @saved?.outbox.first() != parcel { none } else { parcel }
+  if @is_delivering or @saver.on_disk?.outbox.first() != parcel { none } else { parcel }
 }
 
 fn Keeper.handle(edit self, event: Event) {
-  claim @saved == if event is :saved(on_disk) { on_disk } else { old @saved }
+  claim @saver.on_disk == if event is :saved(on_disk) { on_disk } else { old @saver.on_disk }
 
   match event {
     :answered(parcel, answer) => {
       @book.settle(parcel)
       @is_delivering = false
-      @news.push(wording.answered(parcel, answer))
+      @news.add([wording.answered(parcel, answer)])
     }
-    :typed(command) => @news.append(@clerk.answer(edit @book, @office, command))
-    :saved(on_disk) => {
-      @saved = on_disk
-      @is_saving = false
-      @save_failure = none
-      if on_disk == @book { @unsaved_since = none }
-    }
-    :not_saved(reason) => {
-      @is_saving = false
-      @save_failure = reason
-    }
+    :typed(command) => @news.add(@clerk.answer(edit @book, @office, command))
+    :saved(on_disk) => @saver.note_saved(on_disk, @book)
+    :not_saved(reason) => @saver.note_failure(reason)
   }
-}
-
-// One save is under way at a time, and the next takes in all that has changed meanwhile.
-fn Keeper.start_save(edit self) {
-  claim @book == old @book and @saved == old @saved
-  claim if @unsaved_since is none { @saved == @book }
-
-  if @unsaved_since is none and @saved != @book { @unsaved_since = Clock.monotonic() }
-  if @unsaved_since is not none and not @is_saving { @is_saving = queue.try_put(copies, @book) }
 }
 
 // A sensor that's out may have a new answer during every save. So those wait until the disk has
 // caught up and the news is told, or else that might never happen.
 fn Keeper.save_answers(edit self) {
-  if @unsaved_since is not none { return }
+  if not @saver.is_caught_up() { return }
   @book.roster = airfield.copy_roster(@office)
-  @start_save()
-}
-
-// The observer hears of a change once it's saved, or else with a warning that it isn't.
-fn Keeper.tell_news(edit self) {
-  since = @unsaved_since else {
-    if @is_warned { console.say("saved again, so delivery goes on") }
-    @is_warned = false
-    for line in replace(edit @news, []) { console.say(line) }
-    return
-  }
-
-  if @save_failure is none and Clock.monotonic() - since < patience { return }
-  warning = "NOT SAVED, so delivery is on hold: {@save_failure else "the disk is slow"}"
-  if not @is_warned and @news.is_empty() { console.say(warning) }
-  @is_warned = true
-  for line in replace(edit @news, []) { console.say_together([warning, line]) }
+  @saver.start(@book)
 }
