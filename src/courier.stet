@@ -1,10 +1,12 @@
-// Delivers a bulletin to the receiver, over HTTP.
+// Delivers bulletins to the receiver over HTTP, one at a time.
 import backoff
 import json
+import queue
 import tasks
 import web
 import ./bulletin { Bulletin }
 import ./console
+import ./inbox
 import ./wording
 
 const timeout = 10s
@@ -12,6 +14,23 @@ const first_pause = 1s
 const longest_pause = 30s
 
 pub type Answer = accepted | rejected(status: u16)
+
+pub shared port Parcels = queue.Queue<Bulletin> { handle }
+
+fn parcels(take request: queue.Request<Bulletin>) -> queue.Response<Bulletin> {
+  Parcels.handle(request)
+}
+
+// Returns whether the courier took it.
+pub fn hand_over(take parcel: Bulletin) -> Bool { queue.try_put(parcels, parcel) }
+
+// Runs until it's canceled.
+pub fn keep_delivering(receiver: Url) {
+  while queue.pop(parcels) is :ok(parcel) {
+    answer = deliver(receiver, parcel) else return
+    if not inbox.put(:answered(parcel, answer)) { return }
+  }
+}
 
 // Only 400, 413 and 422 blame the bulletin itself. Any other failure would hit the next one too.
 fn answer_of(status: u16) -> Answer? {
@@ -23,7 +42,7 @@ fn answer_of(status: u16) -> Answer? {
 }
 
 // Tries until the receiver answers. Returns none if it's canceled first.
-pub fn deliver(receiver: Url, parcel: Bulletin) -> Answer? {
+fn deliver(receiver: Url, parcel: Bulletin) -> Answer? {
   claim if result is some(answer) {
     any post(_, posted) returned outcome {
       posted == parcel

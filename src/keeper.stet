@@ -1,43 +1,21 @@
-// The loop that owns the ledger. It never waits for a sensor, the receiver, the observer or the
-// disk.
-import client
-import cores
-import queue
+// The loop that owns the ledger. At each event, and at least once a second, it has the clerk look
+// at the weather, and passes on what's to be saved, told and delivered. It never waits for a
+// sensor, the receiver, the observer or the disk.
 import tasks
-import web { Http }
-import ./airfield { Airfield }
+import ./airfield
 import ./bulletin { Bulletin }
 import ./clerk { Clerk }
 import ./config { Config }
-import ./console { Lines }
 import ./courier
-import ./inbox { Event, Events }
+import ./inbox { Event }
 import ./ledger { Ledger }
 import ./news { News }
-import ./observer
-import ./polling { FirstTries }
-import ./saving { Copies, LastCopy, Saver }
-import ./sensors { Element }
-import ./storage { Storage }
+import ./saving { Saver }
 import ./wording
 
 const tick = 1s
 
-shared port Parcels = queue.Queue<Bulletin> { handle }
-
-fn parcels(take request: queue.Request<Bulletin>) -> queue.Response<Bulletin> {
-  Parcels.handle(request)
-}
-
-type Thread = bulletins | saving | printing
-
-locked port Stopped = queue.Queue<Thread> { handle }
-
-fn stopped(take request: queue.Request<Thread>) -> queue.Response<Thread> {
-  Stopped.handle(request)
-}
-
-type Keeper {
+pub type Keeper {
   office: Config,
   clerk: Clerk,
   book: Ledger,
@@ -46,75 +24,21 @@ type Keeper {
   is_delivering: Bool = false,
 }
 
-// Runs until it's canceled, and then ends the program. Saving and printing each get a thread of
-// their own, because a disk that hangs can stop every task on the thread that calls it.
-pub fn run(office: Config, disk: Storage, book: Ledger) {
-  with Lines = console.new_queue(),
-      Events = queue.Queue<Event>.new(1),
-      Copies = queue.Queue<Ledger>.new(1),
-      LastCopy = queue.Queue<Ledger>.new(1),
-      Stopped = queue.Queue<Thread>.new(Thread.all.size) {
-    cores.each(Thread.all.size, core => {
-      thread = Thread.all[core]
-      match thread {
-        :bulletins => keep_bulletins(office, book)
-        :saving => saving.keep_saving(disk)
-        :printing => console.keep_printing()
-      }
-
-      _ = queue.try_put(stopped, thread)
-      if thread is :bulletins { quit_when_stopped() }
-    })
-  }
+// Gives the sensors back what the ledger saved of them, so call it before any is polled.
+pub fn Keeper.start(office: Config, take book: Ledger) -> Keeper {
+  airfield.restore(office, book.roster)
+  book.roster = airfield.copy_roster(office)
+  Keeper { office, clerk: Clerk(office), book }
 }
 
-// A thread that's stuck on the disk would never return, so the program doesn't wait for that.
-fn quit_when_stopped() {
-  tasks.uncanceled(saving.last_chance, () => {
-    for _ in Thread.all { _ = queue.pop(stopped) }
-  })
-
-  tasks.quit(0)
+// Hands over whatever is unsaved. Call it once the sensors are no longer polled.
+pub fn Keeper.finish(edit self) {
+  @book.roster = airfield.copy_roster(@office)
+  @saver.finish(@book)
 }
 
-fn keep_bulletins(office: Config, take book: Ledger) {
-  claim never uses files
-
-  var keeper = Keeper { office, clerk: Clerk(office), book }
-  pollers = polling.new_pollers(office)
-
-  // The client's own log would block while nobody reads standard error.
-  with Http = client.new_pool(quiet: true),
-      Airfield = office.new_sensors(),
-      FirstTries = queue.Queue<Element>.new(pollers.size),
-      Parcels = queue.Queue<Bulletin>.new(1) {
-    airfield.restore(office, keeper.book.roster)
-    keeper.book.roster = airfield.copy_roster(office)
-    _ = tasks.all(
-      () => {
-        // The first bulletin mustn't call a working sensor missing.
-        polling.wait_for_first_tries(pollers)
-        keeper.keep()
-      },
-      () => polling.keep_polling(pollers, office.poll_every.duration()),
-      () => keep_delivering(config.url(office.deliver_to)),
-      () => observer.keep_listening(command => { _ = inbox.put(:typed(command)) }),
-    )
-
-    keeper.book.roster = airfield.copy_roster(office)
-  }
-
-  keeper.saver.finish(keeper.book)
-}
-
-fn keep_delivering(receiver: Url) {
-  while queue.pop(parcels) is :ok(parcel) {
-    answer = courier.deliver(receiver, parcel) else return
-    if not inbox.put(:answered(parcel, answer)) { return }
-  }
-}
-
-fn Keeper.keep(edit self) {
+// Runs until it's canceled.
+pub fn Keeper.keep(edit self) {
   // Whatever could keep the loop waiting is done by another task.
   claim never uses files
   claim never uses network
@@ -126,7 +50,7 @@ fn Keeper.keep(edit self) {
     @saver.start(@book)
     @news.tell(@saver.status())
     @save_answers()
-    if @next_parcel() is some(parcel) { @is_delivering = queue.try_put(parcels, parcel) }
+    if @next_parcel() is some(parcel) { @is_delivering = courier.hand_over(parcel) }
     next = inbox.next(tick)
   }
 }

@@ -4,8 +4,8 @@ import io
 import settings
 import sockets
 import ./config { Config }
-import ./keeper
 import ./storage
+import ./threads
 
 // Issues an airfield's routine and special weather bulletins, until it's stopped.
 data Options {
@@ -28,6 +28,6 @@ pub fn main() -> u8 {
 
   book = disk.load() catch e { return io.report(1, "bulletins: can't read the ledger: {e}") }
 
-  _ = sockets.until_signal([:int, :term], 10s, () => keeper.run(office, disk, book))
+  _ = sockets.until_signal([:int, :term], 10s, () => threads.run(office, disk, book))
   0
 }
