@@ -5,9 +5,9 @@
 // The keeper copies it afresh at the start, with each `out` and `in`, whenever the disk has caught
 // up, and at a stop. In between, all that it can lack is the newest answers.
 import ./config { Config }
-import ./ledger { Refusal }
 import ./roster { Roster }
 import ./sensors { Element, Sensors }
+import ./refusals { Refusal }
 
 pub shared port Airfield = Sensors {
   record,

@@ -41,7 +41,7 @@ pub fn Clerk.answer(self, edit book: Ledger, office: Config, command: Command) -
 fn Clerk.obey(self, edit book: Ledger, office: Config, command: Command) -> List<Text> {
   match command {
     :amend(number, changes) => [wording.draft(book.amend(number, changes))]
-    :send(number) => book.release(number).map(sent => wording.issued(sent))
+    :send(number) => book.send(number).map(sent => wording.issued(sent))
     :correct(number, changes) => [wording.issued(book.correct(number, changes))]
     :take_out(element, number) => {
       positions = airfield.take_out(office, element, number)

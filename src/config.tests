@@ -47,7 +47,7 @@ test "a drafted wind is past a gust limit exactly when a reading reaches it, and
   shown = weather_of(draft.bulletin.text().words().list()[4])
   for watch in duty.lookout.watches {
     is_reached = readings.any(knots => knots >= watch.limit.value)
-    expect watch.limit.is_crossed(draft.measured) == is_reached
+    expect watch.limit.is_crossed(draft.as_drafted) == is_reached
     expect watch.limit.is_crossed(shown) == is_reached
   }
 }

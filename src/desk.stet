@@ -3,10 +3,11 @@ import ./bulletin { Bulletin, Kind, Station }
 import ./groups { Change }
 import ./holds { Ending, Hold, Holds, element_of }
 import ./layers
-import ./ledger { Draft, Ledger, Refusal }
+import ./ledger { Draft, Ledger }
 import ./limits { Limit, Lookout }
 import ./schedule { Schedule }
 import ./weather { LayerCount, Weather }
+import ./refusals { Refusal }
 
 pub data Desk {
   station: Station,
@@ -45,7 +46,7 @@ pub spec fn is_worsening(
 ) -> Bool {
   limit.is_crossed(current)
     and not limit.is_crossed(last_report(book, just_drafted))
-    and not (last_waiting(book, just_drafted) is some(draft) and limit.is_crossed(draft.measured))
+    and not (last_waiting(book, just_drafted) is some(draft) and limit.is_crossed(draft.as_drafted))
 }
 
 pub spec fn is_false_good_news(draft: Draft, current: Weather) -> Bool {
@@ -56,11 +57,11 @@ pub spec fn is_false_good_news(draft: Draft, current: Weather) -> Bool {
 
 // The draft is past this limit, and without the false good news nothing else would be.
 pub spec fn is_only_report(draft: Draft, limit: Limit, book: Ledger, current: Weather) -> Bool {
-  limit.is_crossed(draft.measured)
+  limit.is_crossed(draft.as_drafted)
     and not limit.is_crossed(current)
     and not limit.is_crossed(book.issued.last()?.weather else Weather {})
     and every other in book.drafts {
-      if limit.is_crossed(other.measured) or limit.is_crossed(other.bulletin.weather) {
+      if limit.is_crossed(other.as_drafted) or limit.is_crossed(other.bulletin.weather) {
         is_false_good_news(other, current)
       }
     }
@@ -151,7 +152,7 @@ pub fn Desk.observe(
     if watch.limit.is_crossed(measured)
         and not (any hold in old book.holds.all { hold.overruled.has(watch.limit) }) {
       if book.drafts.last() is some(draft) {
-        watch.limit.is_crossed(draft.measured) or watch.limit.is_crossed(draft.bulletin.weather)
+        watch.limit.is_crossed(draft.as_drafted) or watch.limit.is_crossed(draft.bulletin.weather)
       } else {
         book.issued.last() is some(sent) and watch.limit.is_crossed(sent.weather)
       }
@@ -177,7 +178,7 @@ pub fn Desk.advance(edit self, edit book: Ledger, current: Weather, now: Moment)
   claim if result.drafted is some(draft) {
     book.drafts.last() == draft
       and @is_report_of(current, book.holds, draft.bulletin.weather)
-      and draft.measured == draft.bulletin.weather
+      and draft.as_drafted == draft.bulletin.weather
       and draft.bulletin.observed_at == now
       and draft.bulletin.is_held == not book.holds.all.is_empty()
       and not draft.bulletin.is_reviewed
@@ -247,7 +248,7 @@ pub fn Desk.advance(edit self, edit book: Ledger, current: Weather, now: Moment)
   claim every watch in old @lookout.watches {
     if watch.limit.is_crossed(current) {
       if book.drafts.last() is some(draft) {
-        watch.limit.is_crossed(draft.measured) or watch.limit.is_crossed(draft.bulletin.weather)
+        watch.limit.is_crossed(draft.as_drafted) or watch.limit.is_crossed(draft.bulletin.weather)
       } else {
         book.issued.last() is some(sent) and watch.limit.is_crossed(sent.weather)
       }
@@ -287,7 +288,7 @@ pub fn Desk.advance(edit self, edit book: Ledger, current: Weather, now: Moment)
   issued = book.issue_due(now)
   reported = book.baseline()
   @lookout.look(reported, current, now, withdrawn.flat_map(draft => draft.cleared))
-  put_to_observer = book.drafts.last()?.measured else Weather {}
+  put_to_observer = book.drafts.last()?.as_drafted else Weather {}
   kind = @kind_needed(book.last_routine, reported, put_to_observer, current, now)
     else return Progress { withdrawn, issued, drafted: none }
 
@@ -314,7 +315,7 @@ fn Desk.to_report(self, current: Weather, held: Holds) -> Weather {
 // before it. Once the sensors no longer show the worsening, no new draft could report it instead.
 fn Desk.must_withdraw(self, draft: Draft, book: Ledger, current: Weather) -> Bool {
   draft.has_relapsed(current) and not @lookout.watches.any(watch => {
-    watch.limit.is_crossed(draft.measured) and not is_shown_elsewhere(watch.limit, book, current)
+    watch.limit.is_crossed(draft.as_drafted) and not is_shown_elsewhere(watch.limit, book, current)
   })
 }
 
@@ -324,7 +325,7 @@ fn is_shown_elsewhere(limit: Limit, book: Ledger, current: Weather) -> Bool {
     or (book.issued.last() is some(sent) and limit.is_crossed(sent.weather))
     or book.drafts.any(other => {
       not other.has_relapsed(current)
-        and (limit.is_crossed(other.measured) or limit.is_crossed(other.bulletin.weather))
+        and (limit.is_crossed(other.as_drafted) or limit.is_crossed(other.bulletin.weather))
     })
 }
 

@@ -231,11 +231,11 @@ fn Shift.expected_withdrawals(self) -> List<Draft> {
   relapsed = @book.drafts.filter(draft => @drafted_for(draft).any(limit => limit.is_crossed(@seen)))
   var told: List<Weather> = [@seen, @book.issued.last()?.weather else Weather {}]
   for draft in @book.drafts {
-    if not relapsed.has(draft) { told.extend([draft.measured, draft.bulletin.weather]) }
+    if not relapsed.has(draft) { told.extend([draft.as_drafted, draft.bulletin.weather]) }
   }
 
   untold = fog_and_cloud.filter(limit => not told.any(weather => limit.is_crossed(weather)))
-  relapsed.filter(draft => not untold.any(limit => limit.is_crossed(draft.measured)))
+  relapsed.filter(draft => not untold.any(limit => limit.is_crossed(draft.as_drafted)))
 }
 
 fn Shift.check_a_look(edit self) {
@@ -252,7 +252,7 @@ fn Shift.check_a_look(edit self) {
   is_worse = fog_and_cloud.any(limit => {
     limit.is_crossed(@seen)
       and not limit.is_crossed(reported)
-      and not limit.is_crossed(newest?.measured else Weather {})
+      and not limit.is_crossed(newest?.as_drafted else Weather {})
   })
 
   better = fog_and_cloud.filter(limit => limit.is_crossed(reported) and limit.is_clear(@seen))

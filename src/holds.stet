@@ -1,10 +1,10 @@
 // The values that the observer holds by hand, in place of the sensors'.
 import json { Json }
 import ./groups { Change }
-import ./ledger { Refusal }
 import ./limits { Limit }
 import ./sensors { Element }
 import ./weather { Weather }
+import ./refusals { Refusal }
 
 // `overruled` has the limits that the sensors were crossing when it was typed, and that the value
 // doesn't cross. Each goes once the sensors are clear of it, or the last one is taken out.

@@ -1,5 +1,6 @@
-// The life of each bulletin: drafted, perhaps amended, issued, delivered and perhaps corrected. A
-// draft of good news may be withdrawn instead.
+// All that's kept between runs: the bulletins, the holds and the roster of sensors out of service.
+// This file has the life of each bulletin: drafted, perhaps amended, issued, delivered and perhaps
+// corrected. A draft of good news may be withdrawn instead.
 import json { Json }
 import ./bulletin { Bulletin, Kind, Station }
 import ./groups { Change }
@@ -7,13 +8,15 @@ import ./holds { Holds }
 import ./limits { Limit }
 import ./roster { Roster }
 import ./weather { Weather }
+import ./refusals { Refusal }
 
 // How long an issued bulletin is kept, so that it can be corrected.
 const kept_for = 24h
 
-// `measured` is the weather as drafted, from the sensors or a hold, whatever the observer has
-// made of it since. If a special was drafted for improvements alone, `cleared` has their limits.
-pub data Draft { bulletin: Bulletin, measured: Weather, due: Moment, cleared: List<Limit> = [] }
+// `as_drafted` is the bulletin's weather before any amendment, so it may be held or shortened. If a
+// special was drafted for improvements alone, `cleared` has their limits.
+pub data Draft { bulletin: Bulletin, as_drafted: Weather, due: Moment, cleared: List<Limit> = [] }
+pub Draft is Json { as_drafted as "measured" }  // its name in the saved ledgers
 
 pub type Ledger {
   pub readonly drafts: List<Draft> = [],
@@ -70,19 +73,6 @@ pub type Ledger {
 
 pub Ledger is Json { is_saved = true }
 
-pub table Refusal | message: Str {
-  unknown         | "there's no such bulletin from the last 24 hours"
-  already_issued  | "that bulletin has been issued, so use correct"
-  still_a_draft   | "that bulletin is still a draft, so use amend"
-  no_change       | "the bulletin says that already"
-  unknown_sensor  | "there's no such sensor"
-  already_out     | "that sensor is already out"
-  already_in      | "that sensor is already in"
-  not_held        | "that element isn't held"
-  bad_span        | "a hold lasts from 1s up to the config's longest_hold"
-  missing_value   | "a missing value can't be held"
-}
-
 pub fn Ledger.new() -> Ledger { Ledger {} }
 
 // What a change in the weather is judged against. That's the last bulletin issued, unless a draft
@@ -100,7 +90,7 @@ pub fn Ledger.draft(
   edit self,
   station: Station,
   kind: Kind,
-  measured: Weather,
+  shown: Weather,
   now: Moment,
   due: Moment,
   take cleared: List<Limit> = [],
@@ -116,10 +106,10 @@ pub fn Ledger.draft(
       number: @last_number,
       kind,
       observed_at: now,
-      weather: measured,
+      weather: shown,
       is_held: not @holds.all.is_empty(),
     },
-    measured,
+    as_drafted: shown,
     due,
     cleared,
   }
@@ -191,7 +181,7 @@ fn Ledger.find_draft(self, number: Int) -> Size {
     fail if @issued.any(sent => sent.number == number) {
       Refusal.already_issued
     } else {
-      Refusal.unknown
+      Refusal.unknown_bulletin
     }
   }
 }
@@ -213,7 +203,7 @@ pub fn Ledger.amend(edit self, number: Int, changes: [Change]) -> Draft {
           and groups.is_applied(changes, before.bulletin.weather, result.bulletin.weather)
           and result.bulletin
             == Bulletin { ..before.bulletin, weather: result.bulletin.weather, is_reviewed: true }
-          and result.measured == before.measured
+          and result.as_drafted == before.as_drafted
       } else {
         @drafts[at] == before
       }
@@ -232,7 +222,7 @@ pub fn Ledger.amend(edit self, number: Int, changes: [Change]) -> Draft {
 }
 
 // Issues a draft early, along with any that are ahead of it.
-pub fn Ledger.release(edit self, number: Int) -> List<Bulletin> {
+pub fn Ledger.send(edit self, number: Int) -> List<Bulletin> {
   claim succeeds == (old self).has_draft(number)
   claim if fails { self == old self }
 
@@ -293,7 +283,7 @@ pub fn Ledger.correct(edit self, number: Int, changes: [Change]) -> Bulletin {
   }
 
   if @drafts.any(draft => draft.bulletin.number == number) { fail Refusal.still_a_draft }
-  at = @issued.find_where(sent => sent.number == number) else fail Refusal.unknown
+  at = @issued.find_where(sent => sent.number == number) else fail Refusal.unknown_bulletin
   latest = @issued[at]
   changed = groups.apply(changes, latest.weather)
   if changed == latest.weather { fail Refusal.no_change }

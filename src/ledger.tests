@@ -44,13 +44,13 @@ test "an amended draft goes out as amended, at the same time" {
 
 test "a draft that's sent early takes the earlier ones with it" {
   var book = with_two_drafts()
-  sent = book.release(2)
+  sent = book.send(2)
   expect sent.map(each => (each.number, each.is_reviewed)) == [(1, false), (2, true)]
 }
 
 test "each bulletin's corrections count from one" {
   var book = with_two_drafts()
-  _ = book.release(2)
+  _ = book.send(2)
   _ = book.correct(1, changes("8000"))
   _ = book.correct(2, changes("0300"))
   _ = book.correct(1, changes("7000"))
@@ -63,7 +63,7 @@ test "each bulletin's corrections count from one" {
 
 test "everything in a ledger survives being saved" {
   var book = with_two_drafts()
-  book.settle(book.release(1)[0])
+  book.settle(book.send(1)[0])
   _ = book.correct(1, changes("VRB15G28KT NCD"))
   _ = book.amend(2, changes("27015KT //// FEW003 BKN005"))
   fog = Limit { measure: :visibility_metres, value: 800 }
@@ -77,11 +77,11 @@ test "everything in a ledger survives being saved" {
 
 test "only drafts are amended, and only issued bulletins are corrected" {
   var book = with_two_drafts()
-  _ = book.release(1)
+  _ = book.send(1)
   expect book.amend(1, changes("0800")) fails :already_issued
-  expect book.release(1) fails :already_issued
-  expect book.amend(3, changes("0800")) fails :unknown
+  expect book.send(1) fails :already_issued
+  expect book.amend(3, changes("0800")) fails :unknown_bulletin
   expect book.correct(2, changes("0800")) fails :still_a_draft
-  expect book.correct(3, changes("0800")) fails :unknown
+  expect book.correct(3, changes("0800")) fails :unknown_bulletin
   expect book.correct(1, changes("9999")) fails :no_change
 }
