@@ -5,9 +5,9 @@
 // The keeper copies it afresh at the start, with each `out` and `in`, whenever the disk has caught
 // up, and at a stop. In between, all that it can lack is the newest answers.
 import ./config { Config }
+import ./refusals { Refusal }
 import ./roster { Roster }
 import ./sensors { Element, Sensors }
-import ./refusals { Refusal }
 
 pub shared port Airfield = Sensors {
   record,
@@ -23,7 +23,7 @@ pub shared port Airfield = Sensors {
 // Returns the positions that have the sensor's URL.
 pub fn take_out(office: Config, element: Element, number: Int) -> List<Size> {
   positions = positions_of(office, element, number)
-  if is_out(element, number) { fail Refusal.already_out }
+  if is_out(element, positions) { fail Refusal.already_out }
 
   for position in positions { Airfield.take_out(element, position) }
   positions
@@ -32,7 +32,7 @@ pub fn take_out(office: Config, element: Element, number: Int) -> List<Size> {
 // Returns the positions that have the sensor's URL.
 pub fn put_back(office: Config, element: Element, number: Int, now: Moment) -> List<Size> {
   positions = positions_of(office, element, number)
-  if not is_out(element, number) { fail Refusal.already_in }
+  if not is_out(element, positions) { fail Refusal.already_in }
 
   for position in positions { Airfield.put_back(element, position, now, Clock.monotonic()) }
   positions
@@ -45,8 +45,9 @@ fn positions_of(office: Config, element: Element, number: Int) -> List<Size> {
   office.positions(element, addresses[number - 1])
 }
 
-fn is_out(element: Element, number: Int) -> Bool {
-  Airfield.out_of_service(element).has(number - 1)
+// The positions of one URL go out and come back together.
+fn is_out(element: Element, positions: [Size]) -> Bool {
+  Airfield.out_of_service(element).any(position => positions.has(position))
 }
 
 // The element and the position of each sensor that's out.

@@ -5,9 +5,9 @@ import ./holds { Ending, Hold, Holds, element_of }
 import ./layers
 import ./ledger { Draft, Ledger }
 import ./limits { Limit, Lookout }
+import ./refusals { Refusal }
 import ./schedule { Schedule }
 import ./weather { LayerCount, Weather }
-import ./refusals { Refusal }
 
 pub data Desk {
   station: Station,

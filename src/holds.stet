@@ -2,9 +2,9 @@
 import json { Json }
 import ./groups { Change }
 import ./limits { Limit }
+import ./refusals { Refusal }
 import ./sensors { Element }
 import ./weather { Weather }
-import ./refusals { Refusal }
 
 // `overruled` has the limits that the sensors were crossing when it was typed, and that the value
 // doesn't cross. Each goes once the sensors are clear of it, or the last one is taken out.

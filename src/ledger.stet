@@ -6,9 +6,9 @@ import ./bulletin { Bulletin, Kind, Station }
 import ./groups { Change }
 import ./holds { Holds }
 import ./limits { Limit }
+import ./refusals { Refusal }
 import ./roster { Roster }
 import ./weather { Weather }
-import ./refusals { Refusal }
 
 // How long an issued bulletin is kept, so that it can be corrected.
 const kept_for = 24h
