@@ -104,6 +104,8 @@ pub fn Bank.record<T: Copy + Equal + Owned>(
 
   claim @is_after_reading(old self, sensor, old reading, now, asked)
 
+  // The rest follow from `is_after_reading`. That mirrors the code, so they stay as checks on it.
+
   // A good reading brings its sensor back, and no reading puts a working sensor out of use.
   claim if result is :kept { @has_fresh_reading(sensor, now) }
   claim every each in 0..@histories.size {
@@ -179,12 +181,14 @@ pub fn Bank.out_of_service(self) -> List<Size> {
 
 // The position of the first sensor that's fresh.
 pub fn Bank.in_use(self, now: Moment) -> Size? {
-  claim if result is some(chosen) { not @services[chosen].is_out }
   claim (result is none) == @is_all_stale(now)
   claim if result is some(chosen) {
     @has_fresh_reading(chosen, now)
       and every sensor in 0..chosen { not @has_fresh_reading(sensor, now) }
   }
+
+  // This follows only while a sensor that's out keeps no readings, so it's claimed by itself.
+  claim if result is some(chosen) { not @services[chosen].is_out }
 
   @histories.find_where(history => history.last() is some(latest) and @is_fresh(latest.at, now))
 }

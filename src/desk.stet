@@ -137,7 +137,7 @@ pub fn Desk.observe(
 ) -> (List<Ending>, Progress) {
   claim book.holds.is_after_look(old book.holds, (old @lookout).limits(), measured, now)
 
-  // No hold outlasts its time.
+  // No hold outlasts its time. That follows from `is_after_look`, and stays as a check on it.
   claim every hold in book.holds.all { hold.since <= now < hold.until }
 
   // A draft has the values that are still held, and the sensors' for the rest.
@@ -164,6 +164,7 @@ pub fn Desk.observe(
   (ended, @advance(edit book, current, now))
 }
 
+// Withdraws, issues and drafts whatever is due. `current` is the weather with the holds in place.
 pub fn Desk.advance(edit self, edit book: Ledger, current: Weather, now: Moment) -> Progress {
   claim @station == old @station and @routine == old @routine and @amend_time == old @amend_time
   claim @longest_hold == old @longest_hold and @most_cloud_layers == old @most_cloud_layers
@@ -187,15 +188,9 @@ pub fn Desk.advance(edit self, edit book: Ledger, current: Weather, now: Moment)
 
   claim every draft in book.drafts { now < draft.due or draft == result.drafted }
 
-  // However short its cloud, a new draft has the weather's ceiling, and is past just its limits.
+  // However short its cloud, a new draft has the weather's ceiling, and so is past just its limits.
   claim if result.drafted is some(draft) {
     draft.bulletin.weather.sky?.ceiling() == current.sky?.ceiling()
-  }
-
-  claim if result.drafted is some(draft) {
-    every watch in @lookout.watches {
-      watch.limit.is_crossed(draft.bulletin.weather) == watch.limit.is_crossed(current)
-    }
   }
 
   // A draft remembers the improvements that have lasted, unless it has another reason to go out.
@@ -221,7 +216,7 @@ pub fn Desk.advance(edit self, edit book: Ledger, current: Weather, now: Moment)
       })
   }
 
-  // Any other draft leaves only for the outbox, and none does while they're all still open.
+  // Any other draft leaves only for the outbox, as it stands and in its turn.
   claim result.kept(old book).map(draft => draft.bulletin).first_items(result.issued.size)
     == result.issued
   claim result.issued.size <= result.kept(old book).size
@@ -230,10 +225,8 @@ pub fn Desk.advance(edit self, edit book: Ledger, current: Weather, now: Moment)
         + if result.drafted is some(draft) { [draft] } else { [] }
   claim book.outbox == old book.outbox + result.issued
   claim book.issued.last() == (result.issued.last() else (old book.issued).last())
-  claim if every draft in result.kept(old book) { draft.bulletin.observed_at <= now < draft.due } {
-    result.issued.is_empty()
-  }
 
+  // A look that has nothing to do changes nothing.
   claim if result.withdrawn.is_empty() and result.issued.is_empty() and result.drafted is none {
     book == old book
   }
@@ -242,17 +235,6 @@ pub fn Desk.advance(edit self, edit book: Ledger, current: Weather, now: Moment)
   claim if result.issued.size > 0 {
     newest = result.kept(old book)[result.issued.size - 1]
     now >= newest.due or now < newest.bulletin.observed_at
-  }
-
-  // No limit is ever left crossed unless the newest draft, or else the last bulletin, has shown it.
-  claim every watch in old @lookout.watches {
-    if watch.limit.is_crossed(current) {
-      if book.drafts.last() is some(draft) {
-        watch.limit.is_crossed(draft.as_drafted) or watch.limit.is_crossed(draft.bulletin.weather)
-      } else {
-        book.issued.last() is some(sent) and watch.limit.is_crossed(sent.weather)
-      }
-    }
   }
 
   // Improvements are timed against the last report, from the first of an unbroken run of looks.
@@ -271,16 +253,25 @@ pub fn Desk.advance(edit self, edit book: Ledger, current: Weather, now: Moment)
     }
   }
 
+  // The last two claims follow from those above. They stay because they name the harm without
+  // `is_worsening` or `has_lasted`, and so would catch a mistake in those.
+
+  // No limit is ever left crossed unless the newest draft, or else the last bulletin, has shown it.
+  claim every watch in old @lookout.watches {
+    if watch.limit.is_crossed(current) {
+      if book.drafts.last() is some(draft) {
+        watch.limit.is_crossed(draft.as_drafted) or watch.limit.is_crossed(draft.bulletin.weather)
+      } else {
+        book.issued.last() is some(sent) and watch.limit.is_crossed(sent.weather)
+      }
+    }
+  }
+
   // Nobody is alerted by a special that's on the same side of every limit as the report before it.
   claim if result.drafted?.bulletin.kind == :special {
     any watch in @lookout.watches {
       watch.limit.is_crossed(current) != watch.limit.is_crossed(last_report(book, result.drafted))
     }
-  }
-
-  // An improvement that has lasted is drafted.
-  claim every watch in @lookout.watches {
-    if @lookout.has_lasted(watch, now) { result.drafted is not none }
   }
 
   withdrawn = book.drafts.filter(draft => @must_withdraw(draft, book, current))
@@ -338,14 +329,6 @@ fn Desk.kind_needed(
   current: Weather,
   now: Moment,
 ) -> Kind? {
-  // Every special has a reason: a limit that's newly crossed, or an improvement that has lasted.
-  claim if result == :special {
-    any watch in @lookout.watches {
-      (watch.limit.is_crossed(current) and not watch.limit.is_crossed(reported))
-        or (watch.better_since is some(since) and now - since >= @lookout.improvement_time)
-    }
-  }
-
   if @routine.is_due(last_routine, now) { return :routine }
   if @lookout.has_worsened(reported, current, put_to_observer) or @lookout.has_improved(now) {
     :special

@@ -38,7 +38,8 @@ pub fn shorten(sky: Sky, most: LayerCount) -> Sky {
   // No pilot is told of another ceiling than the sensor's, or that there's none.
   claim result.ceiling() == sky.ceiling()
 
-  // No pilot is told that the sky is clear of a limit that it's past, or the other way around.
+  // No pilot is told that the sky is clear of a limit that it's past, or the other way around. This
+  // follows only while the ceiling is all that limits judge of a sky, so it's claimed by itself.
   claim every limit: Limit {
     limit.is_crossed(Weather { sky: result }) == limit.is_crossed(Weather { sky })
   }

@@ -34,7 +34,8 @@ pub fn Limit.is_crossed(self, seen: Weather) -> Bool {
       })
   }
 
-  // A perfect day crosses no limit. If it did, no weather could worsen past that one.
+  // A perfect day crosses no limit. If it did, no weather could worsen past that one. This follows
+  // from the claims above, and stays to catch a mistake that they share with the code.
   claim if @value > 0 and is_perfect_day(seen) { not result }
 
   match @measure {
@@ -136,19 +137,8 @@ pub fn Lookout.look(
   now: Moment,
   withdrawn: [Limit] = [],
 ) {
-  claim @watches.size == old @watches.size and @improvement_time == old @improvement_time
-  claim every at, watch in @watches { watch.limit == (old @watches)[at].limit }
-
-  // Any relapse or missing value stops the timing, and no timing is backdated.
-  claim every at, watch in @watches {
-    (watch.better_since is not none)
-        == (watch.limit.is_crossed(reported) and watch.limit.is_clear(current))
-      and if watch.better_since is some(since) {
-        since == now or since == (old @watches)[at].better_since
-      }
-  }
-
-  // A timer keeps its start for as long as the looks are at most 30 s apart, and only for so long.
+  // Any relapse or missing value stops a timer, and none is backdated. It keeps its start for as
+  // long as the looks are at most 30 s apart, and only for so long.
   claim @is_after_look(old self, reported, current, now, withdrawn)
 
   is_unbroken = @last_look is some(last) and last.is_within_last(longest_gap, now)
@@ -190,12 +180,6 @@ pub spec fn Lookout.has_lasted(self, watch: Watch, now: Moment) -> Bool {
 // A measure has to have been clear of every limit that it has passed for the whole time. Otherwise
 // ten minutes of thinner fog would let a moment of clear air be announced.
 pub fn Lookout.has_improved(self, now: Moment) -> Bool {
-  claim if result {
-    any watch in @watches {
-      watch.better_since is some(since) and now - since >= @improvement_time
-    }
-  }
-
   claim result == any watch in @watches { @has_lasted(watch, now) }
 
   not @cleared(now).is_empty()

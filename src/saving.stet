@@ -48,7 +48,7 @@ pub fn Saver.status(self) -> SaveStatus {
 // changed meanwhile.
 pub fn Saver.start(edit self, book: Ledger) {
   claim @on_disk == old @on_disk
-  claim if @is_caught_up() { @on_disk == book }
+  claim if @unsaved_since is none { @on_disk == book }
 
   if @is_caught_up() and @on_disk != book { @unsaved_since = Clock.monotonic() }
   if not @is_caught_up() and not @is_under_way { @is_under_way = queue.try_put(copies, book) }
