@@ -68,7 +68,8 @@ a real office's.
 | `longest_hold` | the most time that `hold` accepts, from `1s` to `24h` | `2h` |
 | `poll_every`, `stale_after` | the pause between readings, and the age at which one is stale | `10s`, `1m` |
 
-A routine bulletin is drafted at its scheduled time, and so goes out `amend_time` later.
+Each value in a bulletin summarizes one sensor's readings over its `window`, as a mean for wind and a median
+for the others. A routine bulletin is drafted at its scheduled time, and so goes out `amend_time` later.
 
 A sensor has to answer a GET with its latest reading, and the time that it took it. A reading is *fresh* if
 it's no older than `stale_after`, and is dated at most 5 s ahead. Here is one of each kind:

@@ -27,8 +27,8 @@ pub data Office {
   stale_after: Duration = 2s,
 }
 
-// An office with each kind of limit, and times that are nearer to a real one's. It polls every 10
-// s.
+// An office with each kind of limit, and times that are nearer to a real one's.
+// The program's default has it poll every 10 s.
 pub const slow_office = Office {
   wind_window: none,
   limits: Limits { wind_knots: [25], gust_knots: [35], ceiling_feet: [500] },
